@@ -1,0 +1,71 @@
+# The two formats
+Both describe a wall as a climber sees it. Distances are counted in bolts: `x` grows to the right,
+`y` grows upward, and either may be negative.
+
+## In both formats
+The text is UTF-8, with LF or CR LF line endings. Spaces or tabs separate words. `#` begins a
+comment, which runs to the end of the line. Blank lines are ignored.
+
+- A **name**, of a panel, a hold or a route, is one or more visible characters other than `:`, `,`
+  and `#`. Case matters, but it doesn't matter whether an accent is typed as part of its letter.
+- A **direction** is one of `N NE E SE S SW W NW`, where `N` is up and `E` is right.
+- **Routes** are names with commas between them, as in `red,6a+`. Order and repeats don't matter.
+
+A **panel line** carries all of a panel's details, and is the same in both formats:
+
+    panel NAME at X,Y size COLUMNSxROWS [turned 0|90|180|270]
+
+- `size` is the panel as it's sketched, before any turn. It's at least `1x1`.
+- `turned` is how many degrees clockwise from its sketch the panel is mounted. The default is 0.
+- `at` is the bottom left bolt of the area that the panel covers once it's mounted.
+- These numbers have at most 18 digits.
+
+## Grids
+Each panel line is followed by its sketch: exactly ROWS lines of COLUMNS cells, top row first. A
+cell is `.` for an empty bolt hole, or `HOLD:DIRECTION:ROUTES`, or `HOLD:DIRECTION` for a hold that
+no route uses. Cells and directions are as sketched, before the turn.
+
+```grids
+panel slab at 0,0 size 3x2 turned 0
+.             jug1:N:blue,red  .
+crimp1:E:red  .                .
+
+panel corner at 3,0 size 3x2 turned 90
+pinch1:N:blue  .  .
+.              .  sloper1:SW
+```
+
+## Placement lists
+A list has panel lines and hold lines. A hold line comes anywhere after its panel's line:
+
+    hold NAME on PANEL at X,Y facing DIRECTION [routes ROUTES]
+
+Its position and direction are on the wall, after the turn, and the bolt has to be on that panel.
+This is the same wall as above:
+
+```list
+panel slab at 0,0 size 3x2 turned 0
+hold jug1 on slab at 1,1 facing N routes blue,red
+hold crimp1 on slab at 0,0 facing E routes red
+
+panel corner at 3,0 size 3x2 turned 90
+hold pinch1 on corner at 4,2 facing E routes blue
+hold sloper1 on corner at 3,0 facing NW
+```
+
+## Shared holds and clashes
+A hold's name stands for one physical hold. It may be given again on the same bolt, facing the same
+way, and then it belongs to all the routes that were given. A panel line may also be repeated with
+the same details, so each route can have a sketch of its own. A `.` never removes a hold.
+
+These are errors. Each is reported at the later line, and names the earlier one:
+
+- two different holds on one bolt
+- one hold on two bolts, or facing two ways
+- two panels that overlap
+- one panel name with two sets of details
+
+## What the converter writes
+Each panel is written once, in the order of its first line, even if it has no holds. In a list its
+holds follow it, from the top of the wall down and then from left to right. Routes are sorted by
+code point. Comments and spacing aren't kept.
