@@ -1,0 +1,146 @@
+// The wall that both formats describe, and the rules for what may be added to it.
+import ./geometry { Bolt, Direction, Panel }
+
+// `line` is where the input first gave the panel or the hold, so that an error can name it.
+pub data NamedPanel { name: Text, panel: Panel, line: Int }
+
+pub data Hold {
+  name: Text,
+  panel_name: Text,
+  bolt: Bolt,
+  facing: Direction,  // on the wall, after the panel's turn
+  routes: Set<Text>,
+  line: Int,
+}
+
+pub type Wall {
+  pub readonly panels: Map<Text, NamedPanel> = Map(),
+  pub readonly holds: Map<Text, Hold> = Map(),
+  hold_names: Map<Bolt, Text> = Map(),
+}
+  // No two holds are on one bolt.
+  claim every a, first in @holds {
+    every b, second in @holds { a == b or first.bolt != second.bolt }
+  }
+  // No two panels overlap.
+  claim every a, first in @panels {
+    every b, second in @panels { a == b or not first.panel.overlaps(second.panel) }
+  }
+  // Every hold is on its panel.
+  claim every _, hold in @holds {
+    @panels.get(hold.panel_name) is some(named) and named.panel.covers(hold.bolt)
+  }
+  // The keys agree with what they lead to.
+  claim every name, named in @panels { named.name == name }
+  claim every name, hold in @holds { hold.name == name and @hold_names.get(hold.bolt) == name }
+  claim every bolt, name in @hold_names { @holds.get(name) is some(hold) and hold.bolt == bolt }
+
+// Why a panel or a hold was refused. Each case holds the earlier one that's in the way.
+pub type PanelConflict = redefined(NamedPanel) | overlaps(NamedPanel)
+
+pub type HoldConflict =
+  | unknown_panel
+  | off_panel(NamedPanel)
+  | bolt_taken(Hold)
+  | on_another_bolt(Hold)
+  | faces_another_way(Hold)
+
+pub fn Wall.new() -> Wall {
+  claim result.panels.is_empty() and result.holds.is_empty()
+
+  Wall {}
+}
+
+// Adding a panel again, with the same details, changes nothing.
+pub fn Wall.add_panel(edit self, new: NamedPanel) {
+  claim succeeds
+    == if (old @panels).get(new.name) is some(earlier) {
+      earlier.panel == new.panel
+    } else {
+      every _, other in old @panels { not other.panel.overlaps(new.panel) }
+    }
+
+  claim if succeeds {
+    @panels.get(new.name) is some(named) and named.panel == new.panel
+  }
+
+  claim every name: Text {
+    name == new.name or @panels.get(name) == (old @panels).get(name)
+  }
+
+  claim identical(@holds, old @holds)
+  claim if fails { identical(self, old self) }
+
+  if @panels.get(new.name) is some(earlier) {
+    if earlier.panel != new.panel { fail PanelConflict.redefined(earlier) }
+    return
+  }
+
+  for _, other in @panels {
+    if other.panel.overlaps(new.panel) { fail PanelConflict.overlaps(other) }
+  }
+
+  @panels[new.name] = new
+}
+
+// Says whether a hold may be added: it's on its panel, no other hold has its bolt, and it agrees
+// with what was said of it before.
+spec fn Wall.has_room_for(self, new: Hold) -> Bool {
+  (@panels.get(new.panel_name) is some(named) and named.panel.covers(new.bolt))
+    and (every name, hold in @holds { name == new.name or hold.bolt != new.bolt })
+    and if @holds.get(new.name) is some(earlier) {
+      earlier.bolt == new.bolt and earlier.facing == new.facing
+    } else {
+      true
+    }
+}
+
+spec fn Wall.is_on_route(self, hold_name: Text, route: Text) -> Bool {
+  @holds.get(hold_name) is some(hold) and hold.routes.has(route)
+}
+
+// Adding a hold again, on the same bolt and facing the same way, only adds to its routes.
+pub fn Wall.add_hold(edit self, new: Hold) {
+  claim succeeds == (old self).has_room_for(new)
+  claim if succeeds {
+    @holds.get(new.name) is some(hold) and hold.bolt == new.bolt and hold.facing == new.facing
+  }
+
+  claim if succeeds {
+    every route: Text {
+      @is_on_route(new.name, route)
+        == (new.routes.has(route) or (old self).is_on_route(new.name, route))
+    }
+  }
+
+  claim every name: Text {
+    name == new.name or @holds.get(name) == (old @holds).get(name)
+  }
+
+  claim identical(@panels, old @panels)
+  claim if fails { identical(self, old self) }
+
+  named = @panels.get(new.panel_name) else fail HoldConflict.unknown_panel
+  if not named.panel.covers(new.bolt) { fail HoldConflict.off_panel(named) }
+  if @hold_at(new.bolt) is some(other) and other.name != new.name {
+    fail HoldConflict.bolt_taken(other)
+  }
+
+  if edit @holds.get(new.name) is some(earlier) {
+    if earlier.bolt != new.bolt { fail HoldConflict.on_another_bolt(earlier) }
+    if earlier.facing != new.facing { fail HoldConflict.faces_another_way(earlier) }
+    earlier.routes.add_all(new.routes)
+  } else {
+    @hold_names[new.bolt] = new.name
+    @holds[new.name] = new
+  }
+}
+
+pub fn Wall.hold_at(self, bolt: Bolt) -> read Hold? {
+  claim if result is some(hold) { hold.bolt == bolt and @holds.get(hold.name) == hold }
+  claim if result is none {
+    every _, hold in @holds { hold.bolt != bolt }
+  }
+
+  @holds.get(try @hold_names.get(bolt))
+}
