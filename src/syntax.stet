@@ -1,0 +1,91 @@
+// Reads and writes the parts that both formats share: names, directions, routes and panel lines.
+import unicode
+import ./geometry { Bolt, Coordinate, Direction, Length, Panel, Turn }
+import ./lines { Line }
+import ./wall { NamedPanel }
+
+fn is_name_char(c: Char) -> Bool {
+  not (c is ':' | ',' | '#'
+    or c.is_space()
+    or c.is_unsafe_to_print()
+    or unicode.is_default_ignorable(c))
+}
+
+// `kind` says what's named, such as "hold".
+pub fn read_name(line: Line, kind: Str, word: Str) -> Text {
+  if word.is_empty() { fail line.mistake("a {kind}'s name is missing") }
+  for c in word.chars {
+    if is_name_char(c) { continue }
+    shown = if c is ':' | ',' { "'{c}'" } else { "U+{Int(c).hex(4).upper_ascii()}" }
+    fail line.mistake("the {kind} name '{word}' can't contain {shown}")
+  }
+
+  // Names that differ only in how an accent was typed look the same, so they have to be the same.
+  unicode.nfc(word)
+}
+
+pub fn read_direction(line: Line, word: Str) -> Direction {
+  Direction.all.first_where(direction => direction.label == word)
+    else fail line.mistake("expected a direction (N NE E SE S SW W NW), but found '{word}'")
+}
+
+pub fn read_routes(line: Line, word: Str) -> Set<Text> {
+  var routes = Set<Text>()
+  for name in word.split(',') { routes.put(read_name(line, "route", name)) }
+  routes
+}
+
+pub fn routes_text(routes: Set<Text>) -> Text { routes.keys().sorted().join(",") }
+
+fn number_pair(word: Str, separator: Str) -> (Int, Int)? {
+  (first, second) = word.cut_text(separator)
+  (try first.to_int(), try (try second).to_int())
+}
+
+pub fn read_bolt(line: Line, word: Str) -> Bolt {
+  (x, y) = number_pair(word, ",")
+    else fail line.mistake("expected a position such as 3,-4, but found '{word}'")
+  Bolt { x, y }
+}
+
+pub fn bolt_text(bolt: Bolt) -> Text { "{bolt.x},{bolt.y}" }
+
+fn read_corner(line: Line, word: Str) -> (Coordinate, Coordinate) {
+  bolt = read_bolt(line, word)
+  (some(x), some(y)) = (Coordinate.of(bolt.x), Coordinate.of(bolt.y))
+    else fail line.mistake("the position '{word}' has a number of more than 18 digits")
+  (x, y)
+}
+
+fn read_size(line: Line, word: Str) -> (Length, Length) {
+  size = number_pair(word, "x")
+    else fail line.mistake("expected a size such as 8x12, but found '{word}'")
+  (some(columns), some(rows)) = (Length.of(size.0), Length.of(size.1))
+    else fail line.mistake("the size '{word}' needs positive numbers of at most 18 digits")
+  (columns, rows)
+}
+
+fn read_turn(line: Line, word: Str) -> Turn {
+  Turn.all.first_where(turn => word == "{turn.degrees}")
+    else fail line.mistake("expected a turn of 0, 90, 180 or 270, but found '{word}'")
+}
+
+pub fn is_panel_line(line: Line) -> Bool { line.words is ["panel", ..] }
+
+pub fn read_panel(line: Line) -> NamedPanel {
+  (name, corner, size, turn) = match line.words {
+    ["panel", name, "at", corner, "size", size] => (name, corner, size, "0")
+    ["panel", name, "at", corner, "size", size, "turned", turn] => (name, corner, size, turn)
+    else => fail line.mistake("expected 'panel NAME at X,Y size COLUMNSxROWS [turned DEGREES]'")
+  }
+
+  (x, y) = read_corner(line, corner)
+  (columns, rows) = read_size(line, size)
+  panel = Panel { x, y, columns, rows, turn: read_turn(line, turn) }
+  NamedPanel { name: read_name(line, "panel", name), panel, line: line.number }
+}
+
+pub fn panel_text(named: NamedPanel) -> Text {
+  Panel { x, y, columns, rows, turn } = named.panel
+  "panel {named.name} at {x},{y} size {columns}x{rows} turned {turn.degrees}"
+}

@@ -1,0 +1,42 @@
+fn line_of(text: Str) -> Line { Line { number: 7, words: text.words().list() } }
+
+fn panel_error(text: Str) -> Text {
+  _ = read_panel(line_of(text)) catch e { return e.message }
+  "no error"
+}
+
+test "any panel line reads back" (panel: Panel) {
+  named = NamedPanel { name: "slab", panel, line: 7 }
+  expect read_panel(line_of(panel_text(named))) == named
+}
+
+test "a panel is upright unless it's turned" {
+  expect read_panel(line_of("panel a at -1,2 size 3x4")).panel
+    == Panel { x: -1, y: 2, columns: 3, rows: 4, turn: :upright }
+}
+
+test "each mistake in a panel line is explained" {
+  expect panel_error("panel a at 0,0 size 1x1 turned")
+    == "expected 'panel NAME at X,Y size COLUMNSxROWS [turned DEGREES]'"
+  expect panel_error("panel a at 0 size 1x1") == "expected a position such as 3,-4, but found '0'"
+  expect panel_error("panel a at 0,-1000000000000000000 size 1x1")
+    == "the position '0,-1000000000000000000' has a number of more than 18 digits"
+  expect panel_error("panel a at 0,0 size 1x") == "expected a size such as 8x12, but found '1x'"
+  expect panel_error("panel a at 0,0 size 0x1")
+    == "the size '0x1' needs positive numbers of at most 18 digits"
+  expect panel_error("panel a at 0,0 size 1x1 turned 45")
+    == "expected a turn of 0, 90, 180 or 270, but found '45'"
+  expect panel_error("panel a:b at 0,0 size 1x1") == "the panel name 'a:b' can't contain ':'"
+  expect panel_error("panel a\u{a0}b at 0,0 size 1x1")
+    == "the panel name 'a\u{a0}b' can't contain U+00A0"
+}
+
+test "routes are sorted, and each is kept once however its accents were typed" {
+  routes = read_routes(line_of(""), "red,gr\u{fc}n,6a+,Red,gru\u{308}n,red")
+  expect routes_text(routes) == "6a+,Red,gr\u{fc}n,red"
+}
+
+test "a route's name can't be empty or have invisible characters" {
+  word = each("", "red,", "red,,blue", "re\u{200b}d", "re\u{1b}d")
+  expect read_routes(line_of(""), word) fails lines.Mistake { line: 7, .. }
+}
