@@ -144,3 +144,15 @@ pub fn Wall.hold_at(self, bolt: Bolt) -> read Hold? {
 
   @holds.get(try @hold_names.get(bolt))
 }
+
+// Passes on each panel with its holds, from the top of the wall down and then from left to right.
+pub fn Wall.each_panel<E>(self, handle: fn(NamedPanel, [Hold]) fails E) {
+  var by_panel = Map<Text, List<Hold>>()
+  for _, hold in @holds { by_panel.get_or_insert(hold.panel_name, []).push(hold) }
+
+  for name, named in @panels {
+    var holds = by_panel.swap_remove(name) else []
+    holds.sort_by(hold => (-hold.bolt.y, hold.bolt.x))
+    handle(named, holds)
+  }
+}

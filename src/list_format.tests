@@ -1,0 +1,70 @@
+fn rewritten(input: Str) -> Text {
+  var output = List<u8>()
+  write(read(input), piece => output.extend(piece))
+  output.utf8_lossy()
+}
+
+// The line under test is line 3.
+fn error_of(last_line: Str) -> Text {
+  _ = read(
+    "panel slab at 0,0 size 3x2 turned 90\nhold jug on slab at 1,2 facing N\n{last_line}"
+  ) catch e {
+    return "{e.line}: {e.message}"
+  }
+
+  "no error"
+}
+
+test "a list is merged, grouped by panel and sorted" {
+  input = """
+    panel slab at 0,0 size 3x2
+    panel roof at -2,0 size 2x2 turned 180  # left of the slab
+    panel bare at 9,9 size 1x1
+    hold d on roof at -1,0 facing SW
+    hold c on slab at 0,0 facing E routes red
+    hold b on slab at 2,1 facing S
+    hold a on slab at 1,1 facing N routes red
+    hold a on slab at 1,1 facing N routes blue
+    """
+  expect rewritten(input) == """
+    panel slab at 0,0 size 3x2 turned 0
+    hold a on slab at 1,1 facing N routes blue,red
+    hold b on slab at 2,1 facing S
+    hold c on slab at 0,0 facing E routes red
+
+    panel roof at -2,0 size 2x2 turned 180
+    hold d on roof at -1,0 facing SW
+
+    panel bare at 9,9 size 1x1 turned 0
+
+    """
+}
+
+test "an empty list is an empty wall" { expect rewritten("# nothing yet\n") == "" }
+
+test "a clash points to its line, and names the earlier one" {
+  expect error_of("hold crimp on slab at 1,2 facing N")
+    == "3: hold 'crimp' claims the bolt at 1,2, which 'jug' has (line 2)"
+  expect error_of("hold jug on slab at 0,0 facing N")
+    == "3: hold 'jug' is at 0,0 here, but at 1,2 on line 2"
+  expect error_of("hold jug on slab at 1,2 facing SE")
+    == "3: hold 'jug' faces SE on the wall here, but N on line 2"
+  expect error_of("panel slab at 0,0 size 3x2") == "3: panel 'slab' has other details on line 1"
+  expect error_of("panel roof at 1,2 size 5x5")
+    == "3: panel 'roof' overlaps panel 'slab' (line 1), which covers 0,0 to 1,2"
+}
+
+test "a hold has to be on its panel, as that's mounted" {
+  expect error_of("hold crimp on slab at 2,1 facing N")
+    == "3: hold 'crimp' at 2,1 is outside panel 'slab' (line 1), which covers 0,0 to 1,2"
+  expect error_of("hold crimp on roof at 0,0 facing N")
+    == "3: hold 'crimp' is on panel 'roof', which no earlier line defines"
+}
+
+test "a line that can't be read says what was expected" {
+  expect error_of("hold crimp on slab at 0,0 facing N routes red blue")
+    == "3: expected 'hold NAME on PANEL at X,Y facing DIRECTION [routes ROUTES]'"
+  expect error_of("hold crimp on slab at 0,0 facing up")
+    == "3: expected a direction (N NE E SE S SW W NW), but found 'up'"
+  expect error_of(". . .") == "3: expected a line that begins with 'panel' or 'hold'"
+}
