@@ -3,6 +3,7 @@
 import ./grid_format
 import ./lines { Mistake }
 import ./list_format
+import ./wall
 
 const compass: List<Text> = ["N", "NE", "E", "SE", "S", "SW", "W", "NW"]
 
@@ -135,4 +136,41 @@ test "the first line to contradict an earlier one is the error" (claims: List<Cl
 
   expect list_format.read(list).holds.size == Set.of(claims).size
   expect grid_format.read(grids).holds.size == Set.of(claims).size
+}
+
+const example_grids: [u8] = embed "../examples/gym.grids"
+const example_list: [u8] = embed "../examples/gym.list"
+
+// Returns the text with each byte in turn dropped, or swapped for one that means something.
+fn typos(text: [u8]) -> List<List<u8>> {
+  var damaged = List<List<u8>>()
+  for at in 0..text.size {
+    for typed in ["", " ", "\n", "#", ":", ",", ".", "-", "0", "9", "W"] {
+      damaged.push(concat([text[..at], typed, text[at + 1..]]))
+    }
+  }
+
+  damaged
+}
+
+// Lines are left out, since a round trip changes them.
+fn contents(read: wall.Wall) -> (List<wall.NamedPanel>, Map<Text, wall.Hold>) {
+  panels = read.panels.map((_, named) => wall.NamedPanel { ..named, line: 0 })
+  (panels, Map.of(read.holds.values(), hold => (hold.name, wall.Hold { ..hold, line: 0 })))
+}
+
+test "grids with a typo are refused, or else survive the round trip" {
+  for damaged in typos(example_grids) {
+    before = grid_format.read(damaged) catch Mistake(_) { continue }
+    after = grid_format.read(to_grids(to_list(damaged.utf8_lossy())))
+    expect contents(after) == contents(before)
+  }
+}
+
+test "a list with a typo is refused, or else survives the round trip" {
+  for damaged in typos(example_list) {
+    before = list_format.read(damaged) catch Mistake(_) { continue }
+    after = list_format.read(to_list(to_grids(damaged.utf8_lossy())))
+    expect contents(after) == contents(before)
+  }
 }

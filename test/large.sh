@@ -1,0 +1,35 @@
+#!/bin/sh
+# Takes walls far larger than any gym's there and back, with the built program, $PROGRAM.
+set -eu
+
+# Prints PANELS full square panels, with SIDE bolts on a side and every turn and direction.
+grids() {
+  awk -v panels="$1" -v side="$2" 'BEGIN {
+    split("N NE E SE S SW W NW", compass)
+    for (p = 0; p < panels; p++) {
+      if (p > 0) print ""
+      printf "panel p%d at %d,0 size %dx%d turned %d\n", p, p * side, side, side, p % 4 * 90
+      for (row = 0; row < side; row++) {
+        for (column = 1; column <= side; column++) {
+          n++
+          printf "h%d:%s:blue,r%d%s", n, compass[n % 8 + 1], n % 50, column < side ? " " : "\n"
+        }
+      }
+    }
+  }'
+}
+
+round_trip() {
+  grids "$1" "$2" > grids
+  "$PROGRAM" to-list grids > list
+  [ "$(grep -c '^hold' list)" -eq $(($1 * $2 * $2)) ]
+  "$PROGRAM" to-grids list > back
+  tr -s ' ' < back | cmp - grids
+}
+
+round_trip 2000 10
+round_trip 2 300
+
+# A huge panel is printed as it goes, and is never held in memory.
+echo 'panel huge at 0,0 size 999999999999x999999999999' > huge
+[ "$("$PROGRAM" to-grids huge | head -c 1000000 | wc -c)" -eq 1000000 ]
