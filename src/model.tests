@@ -5,10 +5,10 @@ import ./lines { Mistake }
 import ./list_format
 import ./wall
 
-const compass: List<Text> = ["N", "NE", "E", "SE", "S", "SW", "W", "NW"]
+pub const compass: List<Text> = ["N", "NE", "E", "SE", "S", "SW", "W", "NW"]
 
-type UpToThree = Int where 0 <= it <= 3
-type Heading = Int where 0 <= it <= 7
+pub type UpToThree = Int where 0 <= it <= 3
+pub type Heading = Int where 0 <= it <= 7
 data Grip { heading: Heading, is_blue: Bool, is_red: Bool }
 
 // A panel's sketch is the top left part of `grips`.
@@ -85,19 +85,19 @@ fn for_all(plans: [Plan], section: fn(Int, Plan) -> Text) -> Text {
   List.filled_by(plans.size, index => section(index, plans[index])).join("\n")
 }
 
-fn to_list(grids: Str) -> Text {
+pub fn to_list(grids: Str) -> Text {
   var output = List<u8>()
   list_format.write(grid_format.read(grids), piece => output.extend(piece))
   output.utf8_lossy()
 }
 
-fn to_grids(list: Str) -> Text {
+pub fn to_grids(list: Str) -> Text {
   var output = List<u8>()
   grid_format.write(list_format.read(list), piece => output.extend(piece))
   output.utf8_lossy()
 }
 
-fn without_padding(text: Str) -> List<Text> {
+pub fn without_padding(text: Str) -> List<Text> {
   text.lines().map(line => line.words().list().join(" "))
 }
 
