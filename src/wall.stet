@@ -51,14 +51,35 @@ pub fn Wall.new() -> Wall {
   Wall {}
 }
 
+// Says whether a panel may be added: it's a repeat with the same details, or it overlaps no other.
+pub spec fn Wall.has_room_for_panel(self, new: NamedPanel) -> Bool {
+  if @panels.get(new.name) is some(earlier) {
+    earlier.panel == new.panel
+  } else {
+    every _, other in @panels { not other.panel.overlaps(new.panel) }
+  }
+}
+
+// Says whether the conflict names a panel of this wall that's really in the new one's way.
+pub spec fn Wall.blocks_panel(self, new: NamedPanel, conflict: PanelConflict) -> Bool {
+  match conflict {
+    :redefined(earlier) => @panels.get(new.name) == earlier and earlier.panel != new.panel
+    :overlaps(other) => @panels.get(other.name) == other
+      and other.name != new.name
+      and other.panel.overlaps(new.panel)
+  }
+}
+
 // Adding a panel again, with the same details, changes nothing.
 pub fn Wall.add_panel(edit self, new: NamedPanel) {
-  claim succeeds
-    == if (old @panels).get(new.name) is some(earlier) {
-      earlier.panel == new.panel
-    } else {
-      every _, other in old @panels { not other.panel.overlaps(new.panel) }
-    }
+  claim succeeds == (old self).has_room_for_panel(new)
+  claim if fails conflict { (old self).blocks_panel(new, conflict) }
+
+  // A new panel goes last, and a repeated one keeps its place and its first line.
+  claim if succeeds {
+    @panels.values()
+      == (old @panels).values() + if (old @panels).has(new.name) { [] } else { [new] }
+  }
 
   claim if succeeds {
     @panels.get(new.name) is some(named) and named.panel == new.panel
@@ -85,7 +106,7 @@ pub fn Wall.add_panel(edit self, new: NamedPanel) {
 
 // Says whether a hold may be added: it's on its panel, no other hold has its bolt, and it agrees
 // with what was said of it before.
-spec fn Wall.has_room_for(self, new: Hold) -> Bool {
+pub spec fn Wall.has_room_for_hold(self, new: Hold) -> Bool {
   (@panels.get(new.panel_name) is some(named) and named.panel.covers(new.bolt))
     and (every name, hold in @holds { name == new.name or hold.bolt != new.bolt })
     and if @holds.get(new.name) is some(earlier) {
@@ -95,15 +116,36 @@ spec fn Wall.has_room_for(self, new: Hold) -> Bool {
     }
 }
 
+// Says whether the conflict is true, and names what's on this wall that's in the new hold's way.
+pub spec fn Wall.blocks_hold(self, new: Hold, conflict: HoldConflict) -> Bool {
+  match conflict {
+    :unknown_panel => not @panels.has(new.panel_name)
+    :off_panel(named) => @panels.get(new.panel_name) == named and not named.panel.covers(new.bolt)
+    :bolt_taken(other) =>
+      @holds.get(other.name) == other and other.name != new.name and other.bolt == new.bolt
+    :on_another_bolt(earlier) => @holds.get(new.name) == earlier and earlier.bolt != new.bolt
+    :faces_another_way(earlier) => @holds.get(new.name) == earlier and earlier.facing != new.facing
+  }
+}
+
 spec fn Wall.is_on_route(self, hold_name: Text, route: Text) -> Bool {
   @holds.get(hold_name) is some(hold) and hold.routes.has(route)
 }
 
 // Adding a hold again, on the same bolt and facing the same way, only adds to its routes.
 pub fn Wall.add_hold(edit self, new: Hold) {
-  claim succeeds == (old self).has_room_for(new)
+  claim succeeds == (old self).has_room_for_hold(new)
+  claim if fails conflict { (old self).blocks_hold(new, conflict) }
   claim if succeeds {
-    @holds.get(new.name) is some(hold) and hold.bolt == new.bolt and hold.facing == new.facing
+    @holds.get(new.name) is some(hold)
+      and hold.bolt == new.bolt
+      and hold.facing == new.facing
+      and hold.panel_name == new.panel_name
+  }
+
+  // A repeated hold keeps its first line.
+  claim if succeeds {
+    @holds.get(new.name)?.line == ((old @holds).get(new.name)?.line else new.line)
   }
 
   claim if succeeds {
