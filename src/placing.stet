@@ -2,7 +2,7 @@
 import ./geometry { Bolt }
 import ./lines { Mistake }
 import ./syntax { bolt_text }
-import ./wall { Hold, HoldConflict, NamedPanel, PanelConflict, Wall }
+import ./wall { Hold, HoldConflict, NamedPanel, PanelConflict, Wall, gains_hold, gains_panel }
 
 fn area_text(named: NamedPanel) -> Text {
   panel = named.panel
@@ -35,7 +35,16 @@ fn hold_message(new: Hold, conflict: HoldConflict) -> Text {
 }
 
 pub fn place_panel(edit wall: Wall, new: NamedPanel) {
-  claim if fails { fails Mistake { line, .. } and line == new.line }
+  claim succeeds == (old wall).has_room_for_panel(new)
+  claim if succeeds { gains_panel(old wall, new, wall) }
+  claim if fails { identical(wall, old wall) }
+
+  // The mistake is on the new panel's line, and its message is about what's really in the way.
+  claim if fails mistake {
+    mistake.line == new.line and any conflict: PanelConflict {
+      (old wall).blocks_panel(new, conflict) and mistake.message == panel_message(new, conflict)
+    }
+  }
 
   wall.add_panel(new) catch conflict {
     fail Mistake { line: new.line, message: panel_message(new, conflict) }
@@ -43,7 +52,16 @@ pub fn place_panel(edit wall: Wall, new: NamedPanel) {
 }
 
 pub fn place_hold(edit wall: Wall, new: Hold) {
-  claim if fails { fails Mistake { line, .. } and line == new.line }
+  claim succeeds == (old wall).has_room_for_hold(new)
+  claim if succeeds { gains_hold(old wall, new, wall) }
+  claim if fails { identical(wall, old wall) }
+
+  // The mistake is on the new hold's line, and its message is about what's really in the way.
+  claim if fails mistake {
+    mistake.line == new.line and any conflict: HoldConflict {
+      (old wall).blocks_hold(new, conflict) and mistake.message == hold_message(new, conflict)
+    }
+  }
 
   wall.add_hold(new) catch conflict {
     fail Mistake { line: new.line, message: hold_message(new, conflict) }

@@ -70,27 +70,26 @@ pub spec fn Wall.blocks_panel(self, new: NamedPanel, conflict: PanelConflict) ->
   }
 }
 
+// Says that `after` is `before` with this panel, and no other change. A new panel goes last, and a
+// repeated one keeps its place and its first line.
+pub spec fn gains_panel(before: Wall, new: NamedPanel, after: Wall) -> Bool {
+  appended: [NamedPanel] = if before.panels.has(new.name) { [] } else { [new] }
+
+  after.panels.get(new.name)?.panel == new.panel
+    and after.panels.values() == before.panels.values() + appended
+    and (every name: Text {
+      name == new.name or after.panels.get(name) == before.panels.get(name)
+    })
+    and identical(after.holds, before.holds)
+}
+
 // Adding a panel again, with the same details, changes nothing.
 pub fn Wall.add_panel(edit self, new: NamedPanel) {
   claim succeeds == (old self).has_room_for_panel(new)
-  claim if fails conflict { (old self).blocks_panel(new, conflict) }
-
-  // A new panel goes last, and a repeated one keeps its place and its first line.
-  claim if succeeds {
-    @panels.values()
-      == (old @panels).values() + if (old @panels).has(new.name) { [] } else { [new] }
+  claim if succeeds { gains_panel(old self, new, self) }
+  claim if fails conflict {
+    (old self).blocks_panel(new, conflict) and identical(self, old self)
   }
-
-  claim if succeeds {
-    @panels.get(new.name) is some(named) and named.panel == new.panel
-  }
-
-  claim every name: Text {
-    name == new.name or @panels.get(name) == (old @panels).get(name)
-  }
-
-  claim identical(@holds, old @holds)
-  claim if fails { identical(self, old self) }
 
   if @panels.get(new.name) is some(earlier) {
     if earlier.panel != new.panel { fail PanelConflict.redefined(earlier) }
@@ -128,39 +127,47 @@ pub spec fn Wall.blocks_hold(self, new: Hold, conflict: HoldConflict) -> Bool {
   }
 }
 
-spec fn Wall.is_on_route(self, hold_name: Text, route: Text) -> Bool {
+pub spec fn Wall.is_on_route(self, hold_name: Text, route: Text) -> Bool {
   @holds.get(hold_name) is some(hold) and hold.routes.has(route)
+}
+
+// Says that the wall has this hold on the same panel and bolt, facing the same way, and on at least
+// the same routes.
+pub spec fn Wall.includes(self, given: Hold) -> Bool {
+  @holds.get(given.name) is some(hold)
+    and hold.panel_name == given.panel_name
+    and hold.bolt == given.bolt
+    and hold.facing == given.facing
+    and every route in given.routes { hold.routes.has(route) }
+}
+
+// Says that `after` is `before` with this hold, and no other change. A repeated hold keeps its
+// first line, and has exactly its old routes and its new ones.
+pub spec fn gains_hold(before: Wall, new: Hold, after: Wall) -> Bool {
+  after.includes(new)
+    and after.holds.get(new.name)?.line == (before.holds.get(new.name)?.line else new.line)
+    and (every route: Text {
+      after.is_on_route(new.name, route)
+        == (new.routes.has(route) or before.is_on_route(new.name, route))
+    })
+    and (every name: Text {
+      name == new.name or after.holds.get(name) == before.holds.get(name)
+    })
+    and identical(after.panels, before.panels)
 }
 
 // Adding a hold again, on the same bolt and facing the same way, only adds to its routes.
 pub fn Wall.add_hold(edit self, new: Hold) {
   claim succeeds == (old self).has_room_for_hold(new)
-  claim if fails conflict { (old self).blocks_hold(new, conflict) }
-  claim if succeeds {
-    @holds.get(new.name) is some(hold)
-      and hold.bolt == new.bolt
-      and hold.facing == new.facing
-      and hold.panel_name == new.panel_name
+  claim if succeeds { gains_hold(old self, new, self) }
+  claim if fails conflict {
+    (old self).blocks_hold(new, conflict) and identical(self, old self)
   }
 
-  // A repeated hold keeps its first line.
-  claim if succeeds {
-    @holds.get(new.name)?.line == ((old @holds).get(new.name)?.line else new.line)
+  // Nothing that was on the wall is moved, turned or taken off a route.
+  claim every given: Hold {
+    if (old self).includes(given) { @includes(given) }
   }
-
-  claim if succeeds {
-    every route: Text {
-      @is_on_route(new.name, route)
-        == (new.routes.has(route) or (old self).is_on_route(new.name, route))
-    }
-  }
-
-  claim every name: Text {
-    name == new.name or @holds.get(name) == (old @holds).get(name)
-  }
-
-  claim identical(@panels, old @panels)
-  claim if fails { identical(self, old self) }
 
   named = @panels.get(new.panel_name) else fail HoldConflict.unknown_panel
   if not named.panel.covers(new.bolt) { fail HoldConflict.off_panel(named) }
