@@ -4,7 +4,7 @@ import ./geometry { Cell }
 import ./lines { Line, Mistake }
 import ./placing
 import ./syntax
-import ./wall { Hold, NamedPanel, Wall }
+import ./wall { Hold, NamedPanel, Section, Wall }
 
 const empty_cell = "."
 
@@ -107,11 +107,9 @@ fn write_rows<E>(named: NamedPanel, holds: [Hold], add: fn([u8]) fails E) {
 }
 
 pub fn write<E>(wall: Wall, add: fn([u8]) fails E) {
-  var is_first = true
-  wall.each_panel((named, holds) => {
-    if not is_first { add("\n") }
-    is_first = false
+  for index, Section { named, holds } in wall.sections() {
+    if index > 0 { add("\n") }
     add("{syntax.panel_text(named)}\n")
     write_rows(named, holds, add)
-  })
+  }
 }

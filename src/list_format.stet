@@ -2,7 +2,7 @@
 import ./lines { Line }
 import ./placing
 import ./syntax
-import ./wall { Hold, Wall }
+import ./wall { Hold, Section, Wall }
 
 fn read_hold(line: Line) -> Hold {
   (name, panel, bolt, facing, routes) = match line.words {
@@ -42,11 +42,9 @@ fn hold_text(hold: Hold) -> Text {
 }
 
 pub fn write<E>(wall: Wall, add: fn([u8]) fails E) {
-  var is_first = true
-  wall.each_panel((named, holds) => {
-    if not is_first { add("\n") }
-    is_first = false
+  for index, Section { named, holds } in wall.sections() {
+    if index > 0 { add("\n") }
     add("{syntax.panel_text(named)}\n")
     for hold in holds { add("{hold_text(hold)}\n") }
-  })
+  }
 }

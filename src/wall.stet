@@ -194,14 +194,87 @@ pub fn Wall.hold_at(self, bolt: Bolt) -> read Hold? {
   @holds.get(try @hold_names.get(bolt))
 }
 
-// Passes on each panel with its holds, from the top of the wall down and then from left to right.
-pub fn Wall.each_panel<E>(self, handle: fn(NamedPanel, [Hold]) fails E) {
-  var by_panel = Map<Text, List<Hold>>()
-  for _, hold in @holds { by_panel.get_or_insert(hold.panel_name, []).push(hold) }
+// A panel with its holds, as a writer prints it.
+pub data Section { named: NamedPanel, holds: List<Hold> }
 
-  for name, named in @panels {
-    var holds = by_panel.swap_remove(name) else []
-    holds.sort_by(hold => (-hold.bolt.y, hold.bolt.x))
-    handle(named, holds)
+spec fn comes_before(first: Bolt, second: Bolt) -> Bool {
+  first.y > second.y or (first.y == second.y and first.x < second.x)
+}
+
+// Says that these are the holds of that panel, each exactly once.
+pub spec fn Wall.are_holds_of(self, panel_name: Text, holds: [Hold]) -> Bool {
+  (every _, hold in @holds { hold.panel_name != panel_name or holds.has(hold) })
+    and (every hold in holds {
+      @holds.get(hold.name) == hold and hold.panel_name == panel_name
+    })
+    and every j in 0..holds.size {
+      every i in 0..j { holds[i].bolt != holds[j].bolt }
+    }
+}
+
+// Says that the holds go from the top of the wall down, and then from left to right.
+spec fn is_top_down(holds: [Hold]) -> Bool {
+  every j in 0..holds.size {
+    every i in 0..j { comes_before(holds[i].bolt, holds[j].bolt) }
   }
+}
+
+fn Wall.holds_by_panel(self) -> Map<Text, List<Hold>> {
+  claim every name: Text { @are_holds_of(name, result.get(name) else []) }
+
+  var by_panel = Map<Text, List<Hold>>()
+  for _, hold in @holds {
+    invariant every name, done in @holds {
+      _rest.has(name) or (by_panel.get(done.panel_name) is some(holds) and holds.has(done))
+    }
+
+    invariant every name, holds in by_panel {
+      every done in holds {
+        @holds.get(done.name) == done and done.panel_name == name and not _rest.has(done.name)
+      }
+    }
+
+    invariant every _, holds in by_panel {
+      every j in 0..holds.size {
+        every i in 0..j { holds[i].bolt != holds[j].bolt }
+      }
+    }
+
+    by_panel.get_or_insert(hold.panel_name, []).push(hold)
+  }
+
+  by_panel
+}
+
+fn Wall.section(self, named: NamedPanel, take holds: List<Hold>) -> Section {
+  proved require @are_holds_of(named.name, holds)
+  claim result.named == named
+  claim @are_holds_of(named.name, result.holds)
+  claim is_top_down(result.holds)
+
+  holds.sort_by(hold => (-hold.bolt.y, hold.bolt.x))
+  Section { named, holds }
+}
+
+// Returns each panel once, in the order of their first lines, with its holds.
+pub fn Wall.sections(self) -> List<Section> {
+  claim result.map(section => section.named) == @panels.values()
+  claim every section in result { @are_holds_of(section.named.name, section.holds) }
+  claim every section in result { is_top_down(section.holds) }
+
+  // No hold is left out.
+  claim every _, hold in @holds {
+    any section in result { section.holds.has(hold) }
+  }
+
+  var by_panel = @holds_by_panel(), sections = List<Section>()
+  for name, named in @panels {
+    invariant every later, _ in _rest { @are_holds_of(later, by_panel.get(later) else []) }
+    invariant every section in sections { @are_holds_of(section.named.name, section.holds) }
+    invariant every section in sections { is_top_down(section.holds) }
+
+    sections.push(@section(named, by_panel.swap_remove(name) else []))
+  }
+
+  sections
 }
