@@ -1,6 +1,6 @@
 // Reads and writes the grids that route setters sketch, which FORMATS.md defines.
 import unicode
-import ./geometry { Cell }
+import ./geometry { Cell, Direction }
 import ./lines { Line, Mistake }
 import ./placing
 import ./syntax
@@ -9,9 +9,34 @@ import ./wall { Hold, NamedPanel, Section, Wall }
 const empty_cell = "."
 
 // The panel whose rows are being read.
-data Sketch { named: NamedPanel, rows_read: Int = 0 }
+type Sketch { named: NamedPanel, rows_read: Int = 0 }
+  claim 0 <= @rows_read <= @named.panel.rows
 
 fn read_hold(line: Line, named: NamedPanel, cell: Cell, word: Str) -> Hold {
+  // The hold gets its cell's bolt, and the direction that's sketched there after the panel's turn.
+  claim if succeeds {
+    result.panel_name == named.name and result.bolt == named.panel.bolt_at(cell)
+  }
+
+  claim if succeeds {
+    any sketched: Direction {
+      word.parts(':').get(1) == sketched.label.bytes
+        and result.facing == named.panel.turn.to_wall(sketched)
+    }
+  }
+
+  claim if succeeds {
+    result.name == unicode.nfc_spec(word.parts(':')[0]) and result.line == line.number
+  }
+
+  claim if succeeds {
+    if word.parts(':').get(2) is some(routes) {
+      syntax.are_routes_in(routes, result.routes)
+    } else {
+      result.routes.is_empty()
+    }
+  }
+
   (name, direction, routes) = match word.split(':').list() {
     [name, direction] => (name, direction, Set<Text>())
     [name, direction, routes] => (name, direction, syntax.read_routes(line, routes))
@@ -29,6 +54,25 @@ fn read_hold(line: Line, named: NamedPanel, cell: Cell, word: Str) -> Hold {
 }
 
 fn Sketch.read_row(edit self, line: Line, edit wall: Wall) {
+  claim @named == old @named
+  claim if succeeds { @rows_read == old @rows_read + 1 <= @named.panel.rows }
+  claim if succeeds { line.words.size == @named.panel.columns }
+
+  // Each word that isn't a dot is read as the hold in its own cell, and that hold is on the wall.
+  claim if succeeds {
+    every column, word in line.words {
+      word == "."
+        or (read_hold(line, @named, Cell { column, row: old @rows_read }, word) returns hold
+          and wall.includes(hold))
+    }
+  }
+
+  claim every given: Hold {
+    if (old wall).includes(given) { wall.includes(given) }
+  }
+
+  claim identical(wall.panels, old wall.panels)
+
   panel = @named.panel
   if @rows_read == panel.rows {
     rows = panel.rows.with_noun("row", "rows")
@@ -50,6 +94,8 @@ fn Sketch.read_row(edit self, line: Line, edit wall: Wall) {
 
 // A missing row could move every hold below it, so it's never taken to be empty.
 fn Sketch.check_complete(self) {
+  claim succeeds == (@rows_read == @named.panel.rows)
+
   if @rows_read == @named.panel.rows { return }
   rows = @named.panel.rows.with_noun("row", "rows")
   message = "panel '{@named.name}' needs {rows}, but has {@rows_read}"

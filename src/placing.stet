@@ -54,6 +54,10 @@ pub fn place_panel(edit wall: Wall, new: NamedPanel) {
 pub fn place_hold(edit wall: Wall, new: Hold) {
   claim succeeds == (old wall).has_room_for_hold(new)
   claim if succeeds { gains_hold(old wall, new, wall) }
+  claim every given: Hold {
+    if (old wall).includes(given) { wall.includes(given) }
+  }
+
   claim if fails { identical(wall, old wall) }
 
   // The mistake is on the new hold's line, and its message is about what's really in the way.

@@ -13,6 +13,8 @@ fn is_name_char(c: Char) -> Bool {
 
 // `kind` says what's named, such as "hold".
 pub fn read_name(line: Line, kind: Str, word: Str) -> Text {
+  claim if succeeds { result == unicode.nfc_spec(word) }
+
   if word.is_empty() { fail line.mistake("a {kind}'s name is missing") }
   for c in word.chars {
     if is_name_char(c) { continue }
@@ -25,11 +27,27 @@ pub fn read_name(line: Line, kind: Str, word: Str) -> Text {
 }
 
 pub fn read_direction(line: Line, word: Str) -> Direction {
+  claim every direction: Direction {
+    (succeeds and result == direction) == (word == direction.label)
+  }
+
   Direction.all.first_where(direction => direction.label == word)
     else fail line.mistake("expected a direction (N NE E SE S SW W NW), but found '{word}'")
 }
 
+// Says that these routes are exactly the names between the word's commas.
+pub spec fn are_routes_in(word: [u8], routes: Set<Text>) -> Bool {
+  (every name in word.parts(',') {
+    any route in routes { route == unicode.nfc_spec(name) }
+  })
+    and every route in routes {
+      any name in word.parts(',') { route == unicode.nfc_spec(name) }
+    }
+}
+
 pub fn read_routes(line: Line, word: Str) -> Set<Text> {
+  claim if succeeds { are_routes_in(word, result) }
+
   var routes = Set<Text>()
   for name in word.split(',') { routes.put(read_name(line, "route", name)) }
   routes
