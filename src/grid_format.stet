@@ -4,7 +4,7 @@ import ./geometry { Cell, Direction }
 import ./lines { Line, Mistake }
 import ./placing
 import ./syntax
-import ./wall { Hold, NamedPanel, Section, Wall }
+import ./wall { Hold, NamedPanel, Section, Wall, gains_panel }
 
 const empty_cell = "."
 
@@ -37,6 +37,8 @@ fn read_hold(line: Line, named: NamedPanel, cell: Cell, word: Str) -> Hold {
     }
   }
 
+  claim if fails mistake { mistake.line == line.number }
+
   (name, direction, routes) = match word.split(':').list() {
     [name, direction] => (name, direction, Set<Text>())
     [name, direction, routes] => (name, direction, syntax.read_routes(line, routes))
@@ -53,18 +55,32 @@ fn read_hold(line: Line, named: NamedPanel, cell: Cell, word: Str) -> Hold {
   }
 }
 
+// Says that the line fits as the sketch's next row, and that for each of its words but the dots,
+// the wall has the hold that the word stands for in that cell.
+spec fn Sketch.is_next_row_on(self, line: Line, wall: Wall) -> Bool {
+  @rows_read < @named.panel.rows
+    and line.words.size == @named.panel.columns
+    and every column, word in line.words {
+      cell = Cell { column, row: @rows_read }
+      word == "." or (read_hold(line, @named, cell, word) returns hold and wall.includes(hold))
+    }
+}
+
 fn Sketch.read_row(edit self, line: Line, edit wall: Wall) {
   claim @named == old @named
-  claim if succeeds { @rows_read == old @rows_read + 1 <= @named.panel.rows }
-  claim if succeeds { line.words.size == @named.panel.columns }
-
-  // Each word that isn't a dot is read as the hold in its own cell, and that hold is on the wall.
   claim if succeeds {
-    every column, word in line.words {
-      word == "."
-        or (read_hold(line, @named, Cell { column, row: old @rows_read }, word) returns hold
-          and wall.includes(hold))
-    }
+    (old self).is_next_row_on(line, wall) and @rows_read == old @rows_read + 1
+  }
+
+  claim if fails mistake { mistake.line == line.number }
+
+  // A word is never read for any cell but its own.
+  claim before read_hold(_, named, cell, word) {
+    named == old @named and cell.row == old @rows_read and line.words.get(cell.column) == word
+  }
+
+  claim if succeeds {
+    every read_hold returned given { wall.includes(given) }
   }
 
   claim every given: Hold {
@@ -102,20 +118,69 @@ fn Sketch.check_complete(self) {
   fail Mistake { line: @named.line, message }
 }
 
-pub fn read(input: [u8]) -> Wall {
-  var wall = Wall(), current: Sketch? = none
-  lines.each_line(input, line => {
-    if syntax.is_panel_line(line) {
-      if current is some(sketch) { sketch.check_complete() }
-      named = syntax.read_panel(line)
-      placing.place_panel(edit wall, named)
-      current = Sketch { named }
-    } else {
-      edit sketch = current else fail line.mistake("expected a panel line before the first row")
-      sketch.read_row(line, edit wall)
-    }
-  })
+// A panel line begins a sketch at its top row, and any other line is the current sketch's next row.
+fn read_line(line: Line, edit current: Sketch?, edit wall: Wall) {
+  claim if succeeds and syntax.is_panel_line(line) {
+    current is some(sketch)
+      and sketch.rows_read == 0
+      and syntax.read_panel(line) returns named
+      and sketch.named == named
+      and gains_panel(old wall, named, wall)
+  }
 
+  claim if succeeds and syntax.is_panel_line(line) and old current is some(earlier) {
+    earlier.rows_read == earlier.named.panel.rows
+  }
+
+  claim if succeeds and not syntax.is_panel_line(line) {
+    old current is some(before)
+      and current is some(after)
+      and after.named == before.named
+      and after.rows_read == before.rows_read + 1
+      and before.is_next_row_on(line, wall)
+  }
+
+  claim if succeeds {
+    every read_hold returned given { wall.includes(given) }
+  }
+
+  claim every given: Hold {
+    if (old wall).includes(given) { wall.includes(given) }
+  }
+
+  if syntax.is_panel_line(line) {
+    if current is some(sketch) { sketch.check_complete() }
+    named = syntax.read_panel(line)
+    placing.place_panel(edit wall, named)
+    current = Sketch { named }
+  } else {
+    edit sketch = current else fail line.mistake("expected a panel line before the first row")
+    sketch.read_row(line, edit wall)
+  }
+}
+
+pub fn read(input: [u8]) -> Wall {
+  // No mistake is passed over, and each panel and hold that's read is on the wall at the end.
+  claim if succeeds { read_line never failed }
+  claim if succeeds {
+    every read_hold returned given { result.includes(given) }
+  }
+
+  claim if succeeds {
+    every syntax.read_panel returned given { result.panels.get(given.name)?.panel == given.panel }
+  }
+
+  // Nothing is added to the wall but what was just read.
+  claim before Wall.add_hold(_, new) { last read_hold returned given and identical(given, new) }
+  claim before Wall.add_panel(_, new) { last syntax.read_panel returned given and given == new }
+
+  // Every sketch has all of its rows, even the last.
+  claim if succeeds {
+    after syntax.read_panel returned _ { Sketch.check_complete returned _ }
+  }
+
+  var wall = Wall(), current: Sketch? = none
+  lines.each_line(input, line => read_line(line, edit current, edit wall))
   if current is some(sketch) { sketch.check_complete() }
   wall
 }

@@ -1,10 +1,28 @@
 // Reads and writes placement lists, which FORMATS.md defines.
+import unicode
 import ./lines { Line }
 import ./placing
 import ./syntax
-import ./wall { Hold, Section, Wall }
+import ./wall { Hold, Section, Wall, gains_hold, gains_panel }
 
 fn read_hold(line: Line) -> Hold {
+  claim if succeeds { result.line == line.number }
+  claim if succeeds {
+    line.words is ["hold", name, "on", panel, "at", bolt, "facing", facing, ..]
+      and result.name == unicode.nfc_spec(name)
+      and result.panel_name == unicode.nfc_spec(panel)
+      and syntax.read_bolt(line, bolt) == result.bolt
+      and result.facing.label == facing
+  }
+
+  claim if succeeds {
+    if line.words.get(9) is some(routes) {
+      syntax.are_routes_in(routes, result.routes)
+    } else {
+      result.routes.is_empty()
+    }
+  }
+
   (name, panel, bolt, facing, routes) = match line.words {
     ["hold", name, "on", panel, "at", bolt, "facing", facing] =>
       (name, panel, bolt, facing, Set<Text>())
@@ -24,14 +42,43 @@ fn read_hold(line: Line) -> Hold {
   }
 }
 
-pub fn read(input: [u8]) -> Wall {
-  var wall = Wall()
-  lines.each_line(input, line => match line.words {
+// A line that can be read is accepted exactly when the wall has room for it.
+fn read_line(line: Line, edit wall: Wall) {
+  claim if line.words is ["panel", ..] and syntax.read_panel(line) returns named {
+    succeeds == (old wall).has_room_for_panel(named)
+      and (fails or gains_panel(old wall, named, wall))
+  } else if line.words is ["hold", ..] and read_hold(line) returns hold {
+    succeeds == (old wall).has_room_for_hold(hold) and (fails or gains_hold(old wall, hold, wall))
+  } else {
+    fails
+  }
+
+  claim if fails mistake { mistake.line == line.number }
+
+  match line.words {
     ["panel", ..] => placing.place_panel(edit wall, syntax.read_panel(line))
     ["hold", ..] => placing.place_hold(edit wall, read_hold(line))
     else => fail line.mistake("expected a line that begins with 'panel' or 'hold'")
-  })
+  }
+}
 
+pub fn read(input: [u8]) -> Wall {
+  // No mistake is passed over, and each panel and hold that's read is on the wall at the end.
+  claim if succeeds { read_line never failed }
+  claim if succeeds {
+    every read_hold returned given { result.includes(given) }
+  }
+
+  claim if succeeds {
+    every syntax.read_panel returned given { result.panels.get(given.name)?.panel == given.panel }
+  }
+
+  // Nothing is added to the wall but what was just read.
+  claim before Wall.add_hold(_, new) { last read_hold returned given and identical(given, new) }
+  claim before Wall.add_panel(_, new) { last syntax.read_panel returned given and given == new }
+
+  var wall = Wall()
+  lines.each_line(input, line => read_line(line, edit wall))
   wall
 }
 
