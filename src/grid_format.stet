@@ -1,6 +1,6 @@
 // Reads and writes the grids that route setters sketch, which FORMATS.md defines.
 import unicode
-import ./geometry { Cell, Direction }
+import ./geometry { Cell, Direction, Panel }
 import ./lines { Line, Mistake }
 import ./placing
 import ./syntax
@@ -186,41 +186,128 @@ pub fn read(input: [u8]) -> Wall {
 }
 
 fn cell_text(named: NamedPanel, hold: Hold) -> Text {
+  // The direction that's drawn is the one that the panel's turn takes to the hold's.
+  claim any drawn: Direction {
+    named.panel.turn.to_wall(drawn) == hold.facing
+      and if hold.routes.is_empty() {
+        result == "{hold.name}:{drawn.label}"
+      } else {
+        result == "{hold.name}:{drawn.label}:{syntax.routes_text(hold.routes)}"
+      }
+  }
+
   sketched = named.panel.turn.to_sketch(hold.facing)
   routes = if hold.routes.is_empty() { "" } else { ":{syntax.routes_text(hold.routes)}" }
   "{hold.name}:{sketched.label}{routes}"
 }
 
+// If the text that's drawn for a hold is read in the same cell, it gives the same bolt and the same
+// direction. No name that was read has a colon, but that's only tested.
+pub proof fn a_drawn_hold_comes_back(line: Line, named: NamedPanel, hold: Hold) {
+  require named.panel.covers(hold.bolt), not hold.name.has(':')
+
+  claim if read_hold(
+    line,
+    named,
+    named.panel.cell_at(hold.bolt),
+    cell_text(named, hold),
+  ) returns back {
+    back.bolt == hold.bolt and back.facing == hold.facing
+  }
+
+  label = named.panel.turn.to_sketch(hold.facing).label.bytes
+  parts_join(hold.name, ':', label)
+  parts_join(hold.name.bytes + [':'] + label, ':', syntax.routes_text(hold.routes))
+}
+
 // One short line of a list can describe a huge panel, so nothing is stored for an empty cell.
-fn write_rows<E>(named: NamedPanel, holds: [Hold], add: fn([u8]) fails E) {
-  panel = named.panel
+data Drawing { panel: Panel, texts: Map<Cell, Text>, column_widths: Map<Int, Int> }
+
+fn draw(section: Section) -> Drawing {
+  claim result.panel == section.named.panel
+
+  // Each hold is drawn in the cell that its bolt comes from, and nothing else is drawn.
+  claim every hold in section.holds {
+    result.texts.get(result.panel.cell_at(hold.bolt)) == cell_text(section.named, hold)
+  }
+
+  claim every cell, _ in result.texts {
+    any hold in section.holds { result.panel.cell_at(hold.bolt) == cell }
+  }
+
+  panel = section.named.panel
   var texts = Map<Cell, Text>(), column_widths = Map<Int, Int>()
-  for hold in holds {
+  for at, hold in section.holds {
+    invariant every i in 0..at {
+      texts.get(panel.cell_at(section.holds[i].bolt)) == cell_text(section.named, section.holds[i])
+    }
+
+    invariant every cell, _ in texts {
+      any i in 0..at { panel.cell_at(section.holds[i].bolt) == cell }
+    }
+
     cell = panel.cell_at(hold.bolt)
-    text = cell_text(named, hold)
+    text = cell_text(section.named, hold)
     edit width = column_widths.get_or_insert(cell.column, 0)
     width = max(width, unicode.display_width(text))
     texts[cell] = text
   }
 
-  for row in 0..panel.rows {
-    for column in 0..panel.columns {
-      text: Str = texts.get(Cell { column, row }) else empty_cell
-      add(text)
-      if column == panel.columns - 1 {
-        add("\n")
-      } else {
-        width = column_widths.get(column) else empty_cell.size
-        add(" ".repeat(width - unicode.display_width(text) + 2))
-      }
-    }
+  Drawing { panel, texts, column_widths }
+}
+
+// Writes the text, and then pads it to the next column or ends the row.
+fn Drawing.write_cell<E>(self, cell: Cell, text: Str, add: fn([u8]) fails E) {
+  add(text)
+  if cell.column == @panel.columns - 1 {
+    add("\n")
+  } else {
+    width = @column_widths.get(cell.column) else empty_cell.size
+    add(" ".repeat(width - unicode.display_width(text) + 2))
   }
 }
 
+fn Drawing.write_row<E>(self, row: Int, add: fn([u8]) fails E) {
+  // Each cell is written once, from left to right.
+  claim before Drawing.write_cell(_, cell, _, _) {
+    cell.row == row and cell.column == Drawing.write_cell.calls.size
+  }
+
+  claim if succeeds { Drawing.write_cell.calls.size == @panel.columns }
+
+  for column in 0..@panel.columns {
+    cell = Cell { column, row }
+    @write_cell(cell, @texts.get(cell) else empty_cell, add)
+  }
+}
+
+fn write_rows<E>(section: Section, add: fn([u8]) fails E) {
+  // Each row is written once, from the top down.
+  claim before Drawing.write_row(drawing, row, _) {
+    drawing.panel == section.named.panel and row == Drawing.write_row.calls.size
+  }
+
+  claim if succeeds { Drawing.write_row.calls.size == section.named.panel.rows }
+
+  // A cell shows the hold that's on its bolt, or a dot if there's none.
+  claim before Drawing.write_cell(_, cell, text, _) {
+    bolt = section.named.panel.bolt_at(cell)
+    (every hold in section.holds { hold.bolt != bolt or text == cell_text(section.named, hold) })
+      and (text == "." or any hold in section.holds { hold.bolt == bolt })
+  }
+
+  drawing = draw(section)
+  for row in 0..drawing.panel.rows { drawing.write_row(row, add) }
+}
+
 pub fn write<E>(wall: Wall, add: fn([u8]) fails E) {
-  for index, Section { named, holds } in wall.sections() {
+  // Each section is written once, in order.
+  claim before write_rows(section, _) { wall.sections().get(write_rows.calls.size) == section }
+  claim if succeeds { write_rows.calls.size == wall.panels.size }
+
+  for index, section in wall.sections() {
     if index > 0 { add("\n") }
-    add("{syntax.panel_text(named)}\n")
-    write_rows(named, holds, add)
+    add("{syntax.panel_text(section.named)}\n")
+    write_rows(section, add)
   }
 }

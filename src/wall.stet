@@ -195,7 +195,9 @@ pub fn Wall.hold_at(self, bolt: Bolt) -> read Hold? {
 }
 
 // A panel with its holds, as a writer prints it.
-pub data Section { named: NamedPanel, holds: List<Hold> }
+pub type Section { pub readonly named: NamedPanel, pub readonly holds: List<Hold> }
+  claim every hold in @holds { @named.panel.covers(hold.bolt) }
+  claim is_top_down(@holds)
 
 spec fn comes_before(first: Bolt, second: Bolt) -> Bool {
   first.y > second.y or (first.y == second.y and first.x < second.x)
@@ -247,10 +249,9 @@ fn Wall.holds_by_panel(self) -> Map<Text, List<Hold>> {
 }
 
 fn Wall.section(self, named: NamedPanel, take holds: List<Hold>) -> Section {
-  proved require @are_holds_of(named.name, holds)
+  proved require @panels.get(named.name) == named, @are_holds_of(named.name, holds)
   claim result.named == named
   claim @are_holds_of(named.name, result.holds)
-  claim is_top_down(result.holds)
 
   holds.sort_by(hold => (-hold.bolt.y, hold.bolt.x))
   Section { named, holds }
@@ -260,7 +261,6 @@ fn Wall.section(self, named: NamedPanel, take holds: List<Hold>) -> Section {
 pub fn Wall.sections(self) -> List<Section> {
   claim result.map(section => section.named) == @panels.values()
   claim every section in result { @are_holds_of(section.named.name, section.holds) }
-  claim every section in result { is_top_down(section.holds) }
 
   // No hold is left out.
   claim every _, hold in @holds {
@@ -271,7 +271,6 @@ pub fn Wall.sections(self) -> List<Section> {
   for name, named in @panels {
     invariant every later, _ in _rest { @are_holds_of(later, by_panel.get(later) else []) }
     invariant every section in sections { @are_holds_of(section.named.name, section.holds) }
-    invariant every section in sections { is_top_down(section.holds) }
 
     sections.push(@section(named, by_panel.swap_remove(name) else []))
   }
