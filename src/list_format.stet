@@ -88,10 +88,27 @@ fn hold_text(hold: Hold) -> Text {
   "hold {hold.name} on {hold.panel_name} at {bolt} facing {hold.facing.label}{routes}"
 }
 
+fn write_hold<E>(hold: Hold, add: fn([u8]) fails E) { add("{hold_text(hold)}\n") }
+
+fn write_section<E>(section: Section, add: fn([u8]) fails E) {
+  // Each hold is written once, in order.
+  claim before write_hold(hold, _) { section.holds.get(write_hold.calls.size) == hold }
+  claim if succeeds { write_hold.calls.size == section.holds.size }
+
+  add("{syntax.panel_text(section.named)}\n")
+  for hold in section.holds { write_hold(hold, add) }
+}
+
 pub fn write<E>(wall: Wall, add: fn([u8]) fails E) {
-  for index, Section { named, holds } in wall.sections() {
+  // Each section is written once, in order.
+  claim before write_section(section, _) {
+    wall.sections().get(write_section.calls.size) == section
+  }
+
+  claim if succeeds { write_section.calls.size == wall.panels.size }
+
+  for index, section in wall.sections() {
     if index > 0 { add("\n") }
-    add("{syntax.panel_text(named)}\n")
-    for hold in holds { add("{hold_text(hold)}\n") }
+    write_section(section, add)
   }
 }

@@ -68,6 +68,10 @@ pub fn read_bolt(line: Line, word: Str) -> Bolt {
 
 pub fn bolt_text(bolt: Bolt) -> Text { "{bolt.x},{bolt.y}" }
 
+pub proof fn a_written_bolt_comes_back(line: Line, bolt: Bolt) {
+  claim read_bolt(line, bolt_text(bolt)) == bolt
+}
+
 fn read_corner(line: Line, word: Str) -> (Coordinate, Coordinate) {
   bolt = read_bolt(line, word)
   (some(x), some(y)) = (Coordinate.of(bolt.x), Coordinate.of(bolt.y))
