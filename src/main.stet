@@ -22,6 +22,10 @@ fn Command.file(self) -> cli.FileOrDash? {
 
 // The whole input is checked before anything is printed, so a mistake leaves no partial output.
 fn convert(command: Command, input: [u8]) {
+  claim before io.with_stdout(_) { grid_format.read returned _ or list_format.read returned _ }
+  claim if fails Mistake(_) { io.with_stdout never called }
+  claim never uses Stdout except [io.with_stdout]
+
   match command {
     :to_list(_) => {
       wall = grid_format.read(input)
@@ -41,6 +45,10 @@ fn report_mistake(file: cli.File?, mistake: Mistake) -> u8 {
 }
 
 fn main() -> u8 {
+  // Nothing else prints to standard output, apart from the help.
+  claim never uses Stdout except [convert, cli.read, cli.report]
+  claim if convert failed _ { result != 0 }
+
   command = cli.read<Command>("climbwall") catch e { return cli.report(e) }
   file = command.file()?.file()
   input = io.reader_or_stdin(file?.path()).read_all() catch e {
