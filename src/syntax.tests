@@ -40,3 +40,19 @@ test "a route's name can't be empty or have invisible characters" {
   word = each("", "red,", "red,,blue", "re\u{200b}d", "re\u{1b}d")
   expect read_routes(line_of(""), word) fails lines.Mistake { line: 7, .. }
 }
+
+// A name is checked before its accents are joined, but it's written afterward.
+test "whatever its characters, a name that's accepted can be written and read again" {
+  line = line_of("")
+  for code in 0..=0x10ffff {
+    c = Char.of(u32(code)) else continue
+    name = read_name(line, "hold", "e{c}") catch _ { continue }
+    expect name.bytes.all(byte => byte > ' ' and byte is not ':' | ',' | '#')
+    expect read_name(line, "hold", name) == name
+  }
+}
+
+test "a name may be in any script" {
+  name = each("jug_1", "6a+", "gr\u{fc}n", "зацеп", "قبضة", "पकड़", "岩", "🧗")
+  expect read_name(line_of(""), "hold", name) == name
+}
