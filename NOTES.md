@@ -20,3 +20,5 @@ SPEC.md leaves these open. Each has the answer that the program uses today.
 
 ## Other rules
 FORMATS.md defines both text formats, and what counts as a mistake in them.
+
+If the hold or panel that's in the way was given several times, an error names its first line.

@@ -38,18 +38,49 @@ For every panel and turn (src/geometry.stet):
   from the wall to the sketch and back.
 - Turns are clockwise, and a hold that points at its neighbor in the sketch still does on the wall.
 
-For every wall that the program builds in memory (src/wall.stet):
+For every wall that the program builds in memory (src/wall.stet and src/placing.stet):
 - No two holds are on one bolt, no two panels overlap, and every hold is on its panel.
 - A hold is refused exactly when it isn't on its panel, another hold has its bolt, or it was already
-  placed on another bolt or facing another way.
+  placed on another bolt or facing another way. A panel is refused exactly when it overlaps another,
+  or its name already has other details.
+- A refusal is a mistake on the line of the hold or panel that's refused. Its message is made from
+  the earlier one that's really in the way, if there is one.
 - A hold that's added again stays one hold, with exactly its old routes and its new ones. Adding a
-  hold changes no other.
+  hold or a panel changes no other, and one that's repeated keeps its first line.
+
+For reading, once the input has been split into lines of words (src/grid_format.stet and
+src/list_format.stet):
+- A hold in a grid gets its cell's bolt, its sketched direction after the panel's turn, and the name
+  and routes in that cell. No cell is skipped, and a sketch is accepted only at its panel's size.
+- A hold in a list gets the name, panel, direction and routes on its line.
+- If the input is accepted, every panel and hold that was read is on the wall, and nothing else was
+  added. A clash is never passed over.
+
+For writing (the same files, `Wall.sections` and src/main.stet):
+- Each panel gets one section, in the order of their first lines. It has each of that panel's holds
+  exactly once, and no other. A list has them from the top down, and then from left to right.
+- A grid's cells are written once each, in order. A cell shows the hold on its bolt, with the
+  direction that the panel's turn takes to the hold's, or a dot if there's no hold.
+- If that cell is read again and accepted, it gives the same bolt and direction, provided that the
+  hold's name has no colon. A position that's written in a list reads back the same.
+- Input with a mistake prints no result, and the exit code isn't 0.
 
 ## What's only tested
-Reading and writing the text is only tested, and so the whole trip from file to file is too, along
-with the line that an error points to and that a mistake prints no result. The tests compare both
-conversions with a separate model on generated walls, put typos at every position of the examples,
-and take 200,000 holds there and back with the built program.
+The proofs stop short of the bytes at both ends, so the whole trip from file to file is only tested.
+So are these parts of it:
+- Splitting the input into lines and words, numbering the lines, and dropping comments.
+- Reading a panel line, reading a position as a person typed it, and which characters a name may
+  have.
+- That well-formed text is accepted. The proofs about reading mostly say what happens if it is.
+- The text of a panel line, a hold line and a list of routes, the padding between cells, and that
+  each of those reaches the output.
+- The wording of each message, including the earlier line's number, and the exact exit codes.
+
+The tests compare both conversions with two separate models. One has full sketches of panels that
+are far apart. The other has crowded walls, where turned panels touch and overlap, holds clash,
+lines come in any order and names aren't all ASCII. The tests also try every character in a name,
+put typos at every position of the examples, and take 200,000 holds there and back with the built
+program.
 
 A million holds take about a second and 800 MB. Each panel is checked against all the others, so
 100,000 panels take about 20 seconds.
