@@ -26,6 +26,16 @@ fn convert(command: Command, input: [u8]) {
   claim if fails Mistake(_) { io.with_stdout never called }
   claim never uses Stdout except [io.with_stdout]
 
+  // No mistake is swallowed, and a writer gets the very wall that was read.
+  claim if succeeds { io.with_stdout returned _ }
+  claim before list_format.write(wall, _) {
+    last grid_format.read(input) returned read and identical(read, wall)
+  }
+
+  claim before grid_format.write(wall, _) {
+    last list_format.read(input) returned read and identical(read, wall)
+  }
+
   match command {
     :to_list(_) => {
       wall = grid_format.read(input)
