@@ -17,3 +17,7 @@ test "bytes that aren't UTF-8, and lines that end with CR alone, are refused" {
   expect numbered(['a', '\n', 0xff]) fails Mistake { line: 2, .. }
   expect numbered("# top\ra\r") fails Mistake { line: 1, .. }
 }
+
+test "a form feed doesn't separate words" {
+  expect numbered("a\u{c}b") fails Mistake { line: 1, .. }
+}

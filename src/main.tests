@@ -35,6 +35,16 @@ test "a mistake on the last line gives its place, and no output" with scenarios 
   })
 }
 
+test "a hold after a comment and an unusual line break isn't quietly lost" with scenarios {
+  with_tool(() => {
+    input = "panel a at 0,0 size 1x1\n# the red route\u{2028}hold jug on a at 0,0 facing N\n"
+    expect run_command("to-grids", input: input) == CommandResult {
+      exit_code: 1,
+      stderr: "<stdin>:2: lines have to end with LF or CR LF, not U+2028\n",
+    }
+  })
+}
+
 test "giving a command the other format is a mistake" with scenarios {
   with_tool(() => {
     expect run_command("to-list gym.list") == CommandResult {
