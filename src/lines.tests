@@ -1,3 +1,5 @@
+import unicode
+
 fn numbered(input: [u8]) -> List<Text> {
   var seen = List<Text>()
   each_line(input, line => seen.push("{line.number}:{line.words.join("|")}"))
@@ -20,4 +22,23 @@ test "bytes that aren't UTF-8, and lines that end with CR alone, are refused" {
 
 test "a form feed doesn't separate words" {
   expect numbered("a\u{c}b") fails Mistake { line: 1, .. }
+}
+
+// Unicode's white space either runs along a line, or begins a new one.
+fn begins_a_line(c: Char) -> Bool {
+  c.is_space() and c != '\t' and unicode.category(c) != :space_separator
+}
+
+test "whatever the character, no line is hidden and only spaces and tabs separate words" {
+  for code in 0..=0x10ffff {
+    c = Char.of(u32(code)) else continue
+    if c is '\n' | '#' { continue }
+    if begins_a_line(c) {
+      for line in ["{c}a", "a{c}b", "a{c} ", "a # b{c}c"] {
+        expect numbered("top\n{line}\n") fails Mistake { line: 2, .. }
+      }
+    } else {
+      expect numbered("a{c}b # c{c}d") == [if c is ' ' | '\t' { "1:a|b" } else { "1:a{c}b" }]
+    }
+  }
 }
