@@ -3,8 +3,9 @@ Both describe a wall as a climber sees it. Distances are counted in bolts: `x` g
 `y` grows upward, and either may be negative.
 
 ## In both formats
-The text is UTF-8, with LF or CR LF line endings. Spaces or tabs separate words. `#` begins a
-comment, which runs to the end of the line. Blank lines are ignored.
+The text is UTF-8, with LF or CR LF line endings. Any other line break, such as a lone CR, a form
+feed or U+2028, is an error, even in a comment. Spaces or tabs separate words. `#` begins a comment,
+which runs to the end of the line. Blank lines are ignored.
 
 - A **name**, of a panel, a hold or a route, is one or more visible characters other than `:`, `,`
   and `#`. Case matters, but it doesn't matter whether an accent is typed as part of its letter.

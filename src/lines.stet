@@ -6,16 +6,25 @@ pub data Line { number: Int, words: List<Str> }
 
 pub fn Line.mistake(self, message: Str) -> Mistake { Mistake { line: @number, message } }
 
+// Names a character that can't be seen in a message.
+pub fn code_point_text(c: Char) -> Text { "U+{Int(c).hex(4).upper_ascii()}" }
+
+// An editor may show any of these as the end of a line. If one were let through, a comment before
+// it would hide what looks like the next line.
+fn is_other_line_break(c: Char) -> Bool {
+  c is '\r' | '\u{b}' | '\u{c}' | '\u{85}' | '\u{2028}' | '\u{2029}'
+}
+
 // Passes on each line that has words, without its comment.
 pub fn each_line<E>(input: [u8], handle: fn(Line) fails E | Mistake) {
   var number = 0
   for bytes in (input.strip_prefix("\u{feff}") else input).split('\n') {
     number += 1
     text = bytes.utf8() else fail Mistake { line: number, message: "the line isn't UTF-8" }
-
-    // If lines ended with CR alone, the first comment would hide the rest of the file.
-    if text.trim().has('\r') {
-      fail Mistake { line: number, message: "lines have to end with LF or CR LF, not CR alone" }
+    for c in text.trim_suffix("\r").chars {
+      if not is_other_line_break(c) { continue }
+      shown = if c == '\r' { "CR alone" } else { code_point_text(c) }
+      fail Mistake { line: number, message: "lines have to end with LF or CR LF, not {shown}" }
     }
 
     (content, _) = text.cut('#')

@@ -18,7 +18,7 @@ pub fn read_name(line: Line, kind: Str, word: Str) -> Text {
   if word.is_empty() { fail line.mistake("a {kind}'s name is missing") }
   for c in word.chars {
     if is_name_char(c) { continue }
-    shown = if c is ':' | ',' { "'{c}'" } else { "U+{Int(c).hex(4).upper_ascii()}" }
+    shown = if c is ':' | ',' { "'{c}'" } else { lines.code_point_text(c) }
     fail line.mistake("the {kind} name '{word}' can't contain {shown}")
   }
 
