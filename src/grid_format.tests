@@ -51,6 +51,12 @@ test "a clash between two sketches points to the later row" {
   expect error_of(first + ". jug:N:blue") == "4: hold 'jug' is at 1,0 here, but at 0,0 on line 2"
 }
 
+test "a blank in a name doesn't turn one shared hold into two" {
+  header = "panel a at 0,0 size 2x1\n"
+  expect error_of(header + "jug:N:red .\n" + header + ". jug\u{2800}:N:blue")
+    == "4: the hold name 'jug\u{2800}' can't contain U+2800"
+}
+
 test "a sketch has to be exactly its panel's size" {
   header = "panel a at 0,0 size 2x2\n"
   expect error_of(header + ". .\n.") == "3: a row of panel 'a' needs 2 cells, but has 1"
