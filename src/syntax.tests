@@ -52,6 +52,46 @@ test "whatever its characters, a name that's accepted can be written and read ag
   }
 }
 
+// These are drawn as nothing, but no property of Unicode's says so.
+const blanks: List<Char> = [
+  '\u{2800}',   // braille pattern blank
+  '\u{fffc}',   // object replacement character
+  '\u{13440}',  // Egyptian hieroglyph mirror horizontally
+  '\u{13441}',  // Egyptian hieroglyph full blank
+  '\u{13442}',  // Egyptian hieroglyph half blank
+  '\u{16fe4}',  // Khitan small script filler
+  '\u{1d159}',  // musical symbol null notehead
+]
+
+fn chars_with(property: Str) -> Set<Int> {
+  ranges = unicode.property_ranges(property) else panic("Unicode has this property")
+  var codes = Set<Int>()
+  for range in ranges.chunks(2) {
+    for code in range[0]..=range[1] { codes.put(code) }
+  }
+
+  codes
+}
+
+test "a name may have any visible character but a separator, and no invisible one" {
+  var invisible = Set.of(blanks.map(c => Int(c)))
+  for property in ["White_Space", "Control", "Format", "Default_Ignorable_Code_Point"] {
+    invisible.add_all(chars_with(property))
+  }
+
+  // These are format characters, but they're drawn, as the Arabic number sign is.
+  invisible = invisible.difference(chars_with("Prepended_Concatenation_Mark"))
+  line = line_of("")
+  for code in 0..=0x10ffff {
+    c = Char.of(u32(code)) else continue
+    if invisible.has(code) or c is ':' | ',' | '#' {
+      expect read_name(line, "hold", "e{c}") fails lines.Mistake { line: 7, .. }
+    } else {
+      expect unicode.nfd(read_name(line, "hold", "e{c}")) == unicode.nfd("e{c}")
+    }
+  }
+}
+
 test "a name may be in any script" {
   name = each("jug_1", "6a+", "gr\u{fc}n", "зацеп", "قبضة", "पकड़", "岩", "🧗")
   expect read_name(line_of(""), "hold", name) == name
