@@ -4,11 +4,17 @@ import ./geometry { Bolt, Coordinate, Direction, Length, Panel, Turn }
 import ./lines { Line }
 import ./wall { NamedPanel }
 
+// These are drawn as nothing, though Unicode doesn't count them as spaces or as ignorable.
+fn is_other_blank(c: Char) -> Bool {
+  c is '\u{2800}' | '\u{fff9}'..='\u{fffc}' | '\u{13430}'..='\u{13442}' | '\u{16fe4}' | '\u{1d159}'
+}
+
 fn is_name_char(c: Char) -> Bool {
   not (c is ':' | ',' | '#'
     or c.is_space()
     or c.is_unsafe_to_print()
-    or unicode.is_default_ignorable(c))
+    or unicode.is_default_ignorable(c)
+    or is_other_blank(c))
 }
 
 // `kind` says what's named, such as "hold".

@@ -79,6 +79,9 @@ test "a name may have any visible character but a separator, and no invisible on
     invisible.add_all(chars_with(property))
   }
 
+  // Stet keeps these private-use code points to stand for bytes that aren't UTF-8.
+  invisible.extend(List.filled_by(128, i => 0x10fe80 + i))
+
   // These are format characters, but they're drawn, as the Arabic number sign is.
   invisible = invisible.difference(chars_with("Prepended_Concatenation_Mark"))
   line = line_of("")
