@@ -36,6 +36,12 @@ fn convert(command: Command, input: [u8]) {
     last list_format.read(input) returned read and identical(read, wall)
   }
 
+  // The format that was asked for is written once, and the other not at all.
+  claim if succeeds {
+    list_format.write.calls.size == Int(command is :to_list(_))
+      and grid_format.write.calls.size == Int(command is :to_grids(_))
+  }
+
   match command {
     :to_list(_) => {
       wall = grid_format.read(input)
@@ -58,6 +64,15 @@ fn main() -> u8 {
   // Nothing else prints to standard output, apart from the help.
   claim never uses Stdout except [convert, cli.read, cli.report]
   claim if convert failed _ { result != 0 }
+
+  // Once a command has been given, 0 means that it was carried out on all the input that was read.
+  claim if result == 0 {
+    after cli.read<Command> returned _ { convert returned _ }
+  }
+
+  claim before convert(given, bytes) {
+    last cli.read<Command> returned given and last io.Reader.read_all returned bytes
+  }
 
   command = cli.read<Command>("climbwall") catch e { return cli.report(e) }
   file = command.file()?.file()
