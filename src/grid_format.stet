@@ -120,6 +120,7 @@ fn Sketch.check_complete(self) {
 
 // A panel line begins a sketch at its top row, and any other line is the current sketch's next row.
 fn read_line(line: Line, edit current: Sketch?, edit wall: Wall) {
+  claim if succeeds { current is not none }
   claim if succeeds and syntax.is_panel_line(line) {
     current is some(sketch)
       and sketch.rows_read == 0
@@ -148,6 +149,15 @@ fn read_line(line: Line, edit current: Sketch?, edit wall: Wall) {
     if (old wall).includes(given) { wall.includes(given) }
   }
 
+  // The panel that's read is on the wall, and so are the earlier ones.
+  claim if succeeds {
+    every syntax.read_panel returned given { wall.has_panel(given) }
+  }
+
+  claim every given: NamedPanel {
+    if (old wall).has_panel(given) { wall.has_panel(given) }
+  }
+
   if syntax.is_panel_line(line) {
     if current is some(sketch) { sketch.check_complete() }
     named = syntax.read_panel(line)
@@ -160,6 +170,12 @@ fn read_line(line: Line, edit current: Sketch?, edit wall: Wall) {
 }
 
 pub fn read(input: [u8]) -> Wall {
+  // Every line that has words is read.
+  claim if succeeds { lines.each_line(input) returned _ }
+  claim if succeeds {
+    after lines.split_line returned some(line) { read_line(line) returned _ }
+  }
+
   // No mistake is passed over, and each panel and hold that's read is on the wall at the end.
   claim if succeeds { read_line never failed }
   claim if succeeds {
@@ -167,7 +183,7 @@ pub fn read(input: [u8]) -> Wall {
   }
 
   claim if succeeds {
-    every syntax.read_panel returned given { result.panels.get(given.name)?.panel == given.panel }
+    every syntax.read_panel returned given { result.has_panel(given) }
   }
 
   // Nothing is added to the wall but what was just read.
@@ -181,6 +197,9 @@ pub fn read(input: [u8]) -> Wall {
 
   var wall = Wall(), current: Sketch? = none
   lines.each_line(input, line => read_line(line, edit current, edit wall))
+  prove current is not none or syntax.read_panel never called
+  prove every read_hold returned given { wall.includes(given) }
+  prove every syntax.read_panel returned given { wall.has_panel(given) }
   if current is some(sketch) { sketch.check_complete() }
   wall
 }

@@ -15,20 +15,46 @@ fn is_other_line_break(c: Char) -> Bool {
   c is '\r' | '\u{b}' | '\u{c}' | '\u{85}' | '\u{2028}' | '\u{2029}'
 }
 
+// Returns the words before any comment, or none if there are none.
+fn split_line(number: Int, bytes: [u8]) -> Line? {
+  claim if succeeds {
+    words = bytes.parts('#')[0].word_list()
+    if result is some(line) {
+      line.number == number and line.words.map(word => word.bytes) == words
+    } else {
+      words.is_empty()
+    }
+  }
+
+  claim if fails mistake { mistake.line == number }
+
+  text = bytes.utf8() else fail Mistake { line: number, message: "the line isn't UTF-8" }
+  for c in text.trim_suffix("\r").chars {
+    if not is_other_line_break(c) { continue }
+    shown = if c == '\r' { "CR alone" } else { code_point_text(c) }
+    fail Mistake { line: number, message: "lines have to end with LF or CR LF, not {shown}" }
+  }
+
+  (content, _) = text.cut('#')
+  words = content.words().list()
+  if words.is_empty() { none } else { Line { number, words } }
+}
+
 // Passes on each line that has words, without its comment.
 pub fn each_line<E>(input: [u8], handle: fn(Line) fails E | Mistake) {
+  // Each line is split once, in order, and its number is its place in the input.
+  spec all = (input.strip_prefix("\u{feff}") else input).parts('\n')
+  claim before split_line(number, bytes) {
+    number == split_line.calls.size + 1 and all.get(number - 1) == bytes
+  }
+
+  claim if succeeds {
+    split_line.calls.size == all.size and split_line never failed
+  }
+
   var number = 0
   for bytes in (input.strip_prefix("\u{feff}") else input).split('\n') {
     number += 1
-    text = bytes.utf8() else fail Mistake { line: number, message: "the line isn't UTF-8" }
-    for c in text.trim_suffix("\r").chars {
-      if not is_other_line_break(c) { continue }
-      shown = if c == '\r' { "CR alone" } else { code_point_text(c) }
-      fail Mistake { line: number, message: "lines have to end with LF or CR LF, not {shown}" }
-    }
-
-    (content, _) = text.cut('#')
-    words = content.words().list()
-    if not words.is_empty() { handle(Line { number, words }) }
+    if split_line(number, bytes) is some(line) { handle(line) }
   }
 }

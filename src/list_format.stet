@@ -3,7 +3,7 @@ import unicode
 import ./lines { Line }
 import ./placing
 import ./syntax
-import ./wall { Hold, Section, Wall, gains_hold, gains_panel }
+import ./wall { Hold, NamedPanel, Section, Wall, gains_hold, gains_panel }
 
 fn read_hold(line: Line) -> Hold {
   claim if succeeds { result.line == line.number }
@@ -55,6 +55,24 @@ fn read_line(line: Line, edit wall: Wall) {
 
   claim if fails mistake { mistake.line == line.number }
 
+  // The panel that's read is on the wall, and so are the earlier ones.
+  claim if succeeds {
+    every syntax.read_panel returned given { wall.has_panel(given) }
+  }
+
+  claim every given: NamedPanel {
+    if (old wall).has_panel(given) { wall.has_panel(given) }
+  }
+
+  // So is the hold that's read, and so are the earlier ones.
+  claim if succeeds {
+    every read_hold returned given { wall.includes(given) }
+  }
+
+  claim every given: Hold {
+    if (old wall).includes(given) { wall.includes(given) }
+  }
+
   match line.words {
     ["panel", ..] => placing.place_panel(edit wall, syntax.read_panel(line))
     ["hold", ..] => placing.place_hold(edit wall, read_hold(line))
@@ -63,6 +81,12 @@ fn read_line(line: Line, edit wall: Wall) {
 }
 
 pub fn read(input: [u8]) -> Wall {
+  // Every line that has words is read.
+  claim if succeeds { lines.each_line(input) returned _ }
+  claim if succeeds {
+    after lines.split_line returned some(line) { read_line(line) returned _ }
+  }
+
   // No mistake is passed over, and each panel and hold that's read is on the wall at the end.
   claim if succeeds { read_line never failed }
   claim if succeeds {
@@ -70,7 +94,7 @@ pub fn read(input: [u8]) -> Wall {
   }
 
   claim if succeeds {
-    every syntax.read_panel returned given { result.panels.get(given.name)?.panel == given.panel }
+    every syntax.read_panel returned given { result.has_panel(given) }
   }
 
   // Nothing is added to the wall but what was just read.

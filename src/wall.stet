@@ -70,6 +70,11 @@ pub spec fn Wall.blocks_panel(self, new: NamedPanel, conflict: PanelConflict) ->
   }
 }
 
+// Says that the wall has a panel of this name, with the same details.
+pub spec fn Wall.has_panel(self, given: NamedPanel) -> Bool {
+  @panels.get(given.name)?.panel == given.panel
+}
+
 // Says that `after` is `before` with this panel, and no other change. A new panel goes last, and a
 // repeated one keeps its place and its first line.
 pub spec fn gains_panel(before: Wall, new: NamedPanel, after: Wall) -> Bool {
