@@ -124,3 +124,16 @@ claim every sketched: Direction {
     and Turn.half.to_wall(sketched) == Turn.quarter.to_wall(Turn.quarter.to_wall(sketched))
     and Turn.three_quarters.to_wall(sketched) == Turn.quarter.to_wall(Turn.half.to_wall(sketched))
 }
+
+// A direction's label and a turn's degrees mean what a reader would take them to.
+claim every direction: Direction {
+  direction.label.has('N') == (direction.up == 1)
+    and direction.label.has('S') == (direction.up == -1)
+    and direction.label.has('E') == (direction.right == 1)
+    and direction.label.has('W') == (direction.right == -1)
+}
+
+claim Turn.upright.degrees == 0
+  and Turn.quarter.degrees == 90
+  and Turn.half.degrees == 180
+  and Turn.three_quarters.degrees == 270

@@ -61,12 +61,21 @@ pub fn read_routes(line: Line, word: Str) -> Set<Text> {
 
 pub fn routes_text(routes: Set<Text>) -> Text { routes.keys().sorted().join(",") }
 
+// Says that the word is these two numbers, in this order, with the separator between them.
+pub spec fn is_pair(word: [u8], first: Int, separator: u8, second: Int) -> Bool {
+  word.cut(separator) is (before, some(after))
+    and parsed_int(before) == first
+    and parsed_int(after) == second
+}
+
 fn number_pair(word: Str, separator: Str) -> (Int, Int)? {
   (first, second) = word.cut_text(separator)
   (try first.to_int(), try (try second).to_int())
 }
 
 pub fn read_bolt(line: Line, word: Str) -> Bolt {
+  claim if succeeds { is_pair(word, result.x, ',', result.y) }
+
   (x, y) = number_pair(word, ",")
     else fail line.mistake("expected a position such as 3,-4, but found '{word}'")
   Bolt { x, y }
@@ -101,6 +110,15 @@ fn read_turn(line: Line, word: Str) -> Turn {
 pub fn is_panel_line(line: Line) -> Bool { line.words is ["panel", ..] }
 
 pub fn read_panel(line: Line) -> NamedPanel {
+  claim if succeeds {
+    line.words is ["panel", name, "at", corner, "size", size, ..]
+      and result.name == unicode.nfc_spec(name)
+      and is_pair(corner, result.panel.x, ',', result.panel.y)
+      and is_pair(size, result.panel.columns, 'x', result.panel.rows)
+      and (line.words.get(7) else "0") == "{result.panel.turn.degrees}"
+      and result.line == line.number
+  }
+
   (name, corner, size, turn) = match line.words {
     ["panel", name, "at", corner, "size", size] => (name, corner, size, "0")
     ["panel", name, "at", corner, "size", size, "turned", turn] => (name, corner, size, turn)
