@@ -112,6 +112,43 @@ fn hold_text(hold: Hold) -> Text {
   "hold {hold.name} on {hold.panel_name} at {bolt} facing {hold.facing.label}{routes}"
 }
 
+// A hold's line has its name, panel, bolt and direction in the words that `read_hold` takes them
+// from. No name that was read has a space, but that's only tested.
+pub proof fn a_listed_hold_keeps_its_place(hold: Hold) {
+  require not hold.name.has(' '), not hold.panel_name.has(' ')
+
+  spec words = hold_text(hold).parts(' ')
+  claim words.get(1) == hold.name.bytes and words.get(3) == hold.panel_name.bytes
+  claim words.get(5) == syntax.bolt_text(hold.bolt).bytes
+  claim words.get(7) == hold.facing.label.bytes
+
+  bolt = syntax.bolt_text(hold.bolt).bytes
+  label = hold.facing.label.bytes
+  prove not bolt.has(' ')
+  prove not label.has(' ')
+  routes = " routes {syntax.routes_text(hold.routes)}".bytes
+  rest = if hold.routes.is_empty() { label } else { label + routes }
+  parts_join(label, ' ', routes[1..])
+  prove rest.parts(' ').get(0) == label
+  from_bolt = field_first(bolt, "facing", rest)
+  from_panel = field_first(hold.panel_name, "at", from_bolt)
+  from_name = field_first(hold.name, "on", from_panel)
+  parts_join("hold", ' ', from_name)
+  prove hold_text(hold).bytes == "hold".bytes + [' '] + from_name
+}
+
+// Puts a value and a keyword in front of the rest of a line.
+spec fn field_first(value: [u8], keyword: [u8], rest: [u8]) -> [u8] {
+  claim if not value.has(' ') and not keyword.has(' ') {
+    result.parts(' ') == [value, keyword] + rest.parts(' ')
+  }
+
+  proof parts_join(keyword, ' ', rest)
+  proof parts_join(value, ' ', keyword + [' '] + rest)
+
+  value + [' '] + (keyword + [' '] + rest)
+}
+
 fn write_hold<E>(hold: Hold, add: fn([u8]) fails E) { add("{hold_text(hold)}\n") }
 
 fn write_section<E>(section: Section, add: fn([u8]) fails E) {
