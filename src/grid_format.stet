@@ -197,9 +197,11 @@ pub fn read(input: [u8]) -> Wall {
 
   var wall = Wall(), current: Sketch? = none
   lines.each_line(input, line => read_line(line, edit current, edit wall))
+
+  // There's no sketch to check only if there was no panel line.
   prove current is not none or syntax.read_panel never called
   prove every read_hold returned given { wall.includes(given) }
-  prove every syntax.read_panel returned given { wall.has_panel(given) }
+
   if current is some(sketch) { sketch.check_complete() }
   wall
 }

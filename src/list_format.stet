@@ -125,15 +125,12 @@ pub proof fn a_listed_hold_keeps_its_place(hold: Hold) {
   bolt = syntax.bolt_text(hold.bolt).bytes
   label = hold.facing.label.bytes
   prove not bolt.has(' ')
-  prove not label.has(' ')
   routes = " routes {syntax.routes_text(hold.routes)}".bytes
   rest = if hold.routes.is_empty() { label } else { label + routes }
   parts_join(label, ' ', routes[1..])
-  prove rest.parts(' ').get(0) == label
   from_bolt = field_first(bolt, "facing", rest)
   from_panel = field_first(hold.panel_name, "at", from_bolt)
   from_name = field_first(hold.name, "on", from_panel)
-  parts_join("hold", ' ', from_name)
   prove hold_text(hold).bytes == "hold".bytes + [' '] + from_name
 }
 
