@@ -30,7 +30,8 @@ The first mistake in the input stops the command before it prints any result:
     <stdin>:8: hold 'crimp2' claims the bolt at 1,1, which 'jug1' has (line 2)
 
 The exit code is 1 for a mistake in the input, 2 for a wrong command line or a file that can't be
-read, and 3 if the output can't be written. It never changes a file.
+read, and 3 if the output can't be written. If the reader of a pipe stops early, as `head` does, it
+ends quietly with 141. It never changes a file.
 
 ## What's proved
 For every panel and turn (src/geometry.stet):
@@ -48,11 +49,13 @@ For every wall that the program builds in memory (src/wall.stet and src/placing.
 - A hold that's added again stays one hold, with exactly its old routes and its new ones. Adding a
   hold or a panel changes no other, and one that's repeated keeps its first line.
 
-For reading, once the input has been split into lines of words (src/grid_format.stet and
-src/list_format.stet):
+For reading (src/lines.stet, src/syntax.stet, src/grid_format.stet and src/list_format.stet):
+- If the input is accepted, every line that has words before its comment was read, with just those
+  words. A line's number is its place in the input.
+- A panel gets the name, position, size and turn on its line.
 - A hold in a grid gets its cell's bolt, its sketched direction after the panel's turn, and the name
   and routes in that cell. No cell is skipped, and a sketch is accepted only at its panel's size.
-- A hold in a list gets the name, panel, direction and routes on its line.
+- A hold in a list gets the name, panel, position, direction and routes on its line.
 - If the input is accepted, every panel and hold that was read is on the wall, and nothing else was
   added. A clash is never passed over.
 
@@ -62,25 +65,26 @@ For writing (the same files, `Wall.sections` and src/main.stet):
 - A grid's cells are written once each, in order. A cell shows the hold on its bolt, with the
   direction that the panel's turn takes to the hold's, or a dot if there's no hold.
 - If that cell is read again and accepted, it gives the same bolt and direction, provided that the
-  hold's name has no colon. A position that's written in a list reads back the same.
-- Input with a mistake prints no result, and the exit code isn't 0.
+  hold's name has no colon.
+- A hold's line in a list has its name, panel, position and direction in the right words, provided
+  that the names have no spaces. That position reads back the same.
+- Input with a mistake prints no result, and the exit code isn't 0. A conversion exits with 0 only
+  if the wall that it read went to the writer of the format that was asked for, and that finished.
 
 ## What's only tested
-The proofs stop short of the bytes at both ends, so the whole trip from file to file is only tested.
-So are these parts of it:
-- Splitting the input into lines and words, numbering the lines, and dropping comments.
-- Reading a panel line, reading a position as a person typed it, and which characters a name may
-  have.
+The proofs stop short of the bytes that are printed, so the whole trip from file to file is only
+tested. So are these parts of it:
+- Which characters a name may have, and that unusual line breaks are refused.
 - That well-formed text is accepted. The proofs about reading mostly say what happens if it is.
-- The text of a panel line, a hold line and a list of routes, the padding between cells, and that
-  each of those reaches the output.
+- The text that's written for a panel line, a hold line's keywords and a list of routes, the padding
+  between cells, and that each line and cell reaches the output.
 - The wording of each message, including the earlier line's number, and the exact exit codes.
 
 The tests compare both conversions with two separate models. One has full sketches of panels that
 are far apart. The other has crowded walls, where turned panels touch and overlap, holds clash,
-lines come in any order and names aren't all ASCII. The tests also try every character in a name,
-put typos at every position of the examples, and take 200,000 holds there and back with the built
-program.
+lines come in any order and names aren't all ASCII. The tests also try every character in a name
+and in a line, put typos at every position of the examples, and take 200,000 holds there and back
+with the built program.
 
 A million holds take about a second and 800 MB. Each panel is checked against all the others, so
 100,000 panels take about 20 seconds.
