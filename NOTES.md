@@ -1,24 +1,7 @@
 # Notes
 
 ## Open questions
-SPEC.md leaves these open. Each has the answer that the program uses today.
-
-- **Is a hold's name one physical hold, or a kind of hold?** One physical hold, so two jugs need
-  two names, such as `jug1` and `jug2`. Otherwise a shared hold that's drawn one cell off would
-  quietly become two holds, and two jugs on one bolt would quietly become one.
-- **May panels overlap?** No, even where the bolts that they share are empty. To draw each route
-  by itself, sketch the same panel again.
-- **How finely does a hold point?** In eight directions, 45 degrees apart.
-- **Do all panels share one grid of bolts?** Yes. The wall is flat, and is measured in bolts.
-- **Does a `#` in the middle of a word begin a comment?** Yes. So `routes red#1,blue` at the end of
-  a line quietly means just `red`. If setters number their routes that way, it would be safer to
-  refuse a `#` that has no space before it.
-- **May a name have an invisible joiner?** No, so that names which look alike are alike. That also
-  refuses emoji such as ❤️ and 🧗‍♀️, and some Persian spellings. The alternative is to accept
-  joiners, and ignore them when names are compared.
-- **How large may a wall be?** There's no limit but the 18 digits. So a mistyped size in a list can
-  make `to-grids` print dots until the disk is full, and the time grows with the square of the
-  number of panels. The alternative is a limit on both, which the owner would have to choose.
+None.
 
 ## Rules that must always hold
 1. Going there and back leaves every hold on the same bolt, facing the same way.
@@ -29,6 +12,17 @@ SPEC.md leaves these open. Each has the answer that the program uses today.
 
 ## Other rules
 FORMATS.md defines both text formats, and what counts as a mistake in them.
+
+A hold's name is one physical hold, so two jugs need two names, such as `jug1` and `jug2`.
+
+Panels never overlap, even where the bolts that they share are empty.
+
+The wall is one flat grid of bolts, and a hold points in one of eight directions.
+
+There's no limit on the number of panels or holds.
+
+A name with an invisible joiner or selector is refused, so that names which look alike are alike.
+That includes emoji such as ❤️ and 🧗‍♀️, and some Persian spellings.
 
 If the hold or panel that's in the way was given several times, an error names its first line.
 
