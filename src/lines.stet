@@ -17,8 +17,10 @@ fn is_other_line_break(c: Char) -> Bool {
 
 // Returns the words before any comment, or none if there are none.
 fn split_line(number: Int, bytes: [u8]) -> Line? {
+  // Only whole words are dropped, from the first one that begins with '#'.
   claim if succeeds {
-    words = bytes.parts('#')[0].word_list()
+    all = bytes.word_list()
+    words = all[..all.find_where(word => word.starts_with("#")) else all.size]
     if result is some(line) {
       line.number == number and line.words.map(word => word.bytes) == words
     } else {

@@ -7,7 +7,7 @@ fn numbered(input: [u8]) -> List<Text> {
 }
 
 test "comments and blank lines are skipped, but counted" {
-  expect numbered("# top\n\n a\tb # c\n  \nd#e") == ["3:a|b", "5:d"]
+  expect numbered("# top\n\n a\tb # c\n  \nd #e") == ["3:a|b", "5:d"]
   expect numbered("").is_empty()
 }
 

@@ -174,3 +174,35 @@ test "a list with a typo is refused, or else survives the round trip" {
     expect contents(after) == contents(before)
   }
 }
+
+// Returns the converted text, or else the mistake.
+fn outcome(convert: fn(Str) -> Text fails Mistake, input: Str) -> Text {
+  convert(input) catch e { "{e.line}: {e.message}" }
+}
+
+// Types a '#' at each place in each line of a text that has no mistake, and no '#' of its own.
+fn expect_comment_or_refusal(text: Str, convert: fn(Str) -> Text fails Mistake) {
+  all = text.lines()
+  for index, line in all {
+    for at in 0..=line.size {
+      before = all[..index].map(earlier => "{earlier}\n").join("") + line[..at]
+      after = all[index + 1..].map(later => "\n{later}").join("")
+      for typed in ["#", "##", "# ", "#1 red#2"] {
+        input = before + typed + line[at..] + after
+        if at == 0 or line[at - 1] is ' ' | '\t' {
+          expect outcome(convert, input) == outcome(convert, before + after)
+        } else {
+          expect convert(input) fails Mistake { line: refused, message }
+            and refused == index + 1
+            and message.contains("comment")
+        }
+      }
+    }
+  }
+}
+
+test "a '#' anywhere begins a comment after a space, or else is refused at its line" {
+  space = each(" ", "\t")
+  expect_comment_or_refusal(example_grids.utf8_lossy().replace(" ", space), to_list)
+  expect_comment_or_refusal(example_list.utf8_lossy().replace(" ", space), to_grids)
+}
