@@ -4,8 +4,13 @@ Both describe a wall as a climber sees it. Distances are counted in bolts: `x` g
 
 ## In both formats
 The text is UTF-8, with LF or CR LF line endings. Any other line break, such as a lone CR, a form
-feed or U+2028, is an error, even in a comment. Spaces or tabs separate words. `#` begins a comment,
-which runs to the end of the line. Blank lines are ignored.
+feed or U+2028, is an error, even in a comment. Spaces or tabs separate words. Blank lines are
+ignored.
+
+A `#` begins a comment if it's the first character of its line, or has a space or a tab just before
+it. A byte-order mark at the start of the input doesn't count as a character. The comment runs to
+the end of the line, needs no space after its `#`, and may have more `#` in it. Any other `#`, as in
+`red#1` or `turned 90# by the door`, is an error.
 
 - A **name**, of a panel, a hold or a route, is one or more visible characters other than `:`, `,`
   and `#`. Case matters, but it doesn't matter whether an accent is typed as part of its letter.

@@ -9,6 +9,8 @@ None.
 3. A hold that several routes share stays one hold, and belongs to all of them.
 4. Two different holds never get one bolt. That's an error, which points to the offending line.
 5. No hold, route or panel is lost or made up. Input with a mistake gives no output at all.
+6. No part of a word is ever dropped as a comment. Either the whole word is read, or the input is
+   refused at that line.
 
 ## Other rules
 FORMATS.md defines both text formats, and what counts as a mistake in them.
@@ -23,6 +25,11 @@ There's no limit on the number of panels or holds.
 
 A name with an invisible joiner or selector is refused, so that names which look alike are alike.
 That includes emoji such as ❤️ and 🧗‍♀️, and some Persian spellings.
+
+Only the first mistake is reported. A sketch with too few rows is a mistake on its panel's line,
+which is found at the next panel line or the end of the input. So a mistake in one of its rows comes
+before it, and so does a next line that isn't UTF-8 or has an unusual line break. On one line, a `#`
+in a word comes before any mistake in the other words, or in the rest of that word.
 
 If the hold or panel that's in the way was given several times, an error names its first line.
 

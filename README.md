@@ -52,6 +52,9 @@ For every wall that the program builds in memory (src/wall.stet and src/placing.
 For reading (src/lines.stet, src/syntax.stet, src/grid_format.stet and src/list_format.stet):
 - If the input is accepted, every line that has words before its comment was read, with just those
   words. A line's number is its place in the input.
+- No part of a word is dropped as a comment, which starts at the first word that begins with `#`.
+  A line with a `#` in any word before that is refused. The mistake is on that line, unless it's a
+  panel line that ends the sketch before it too soon.
 - A panel gets the name, position, size and turn on its line.
 - A hold in a grid gets its cell's bolt, its sketched direction after the panel's turn, and the name
   and routes in that cell. No cell is skipped, and a sketch is accepted only at its panel's size.
@@ -83,8 +86,8 @@ tested. So are these parts of it:
 The tests compare both conversions with two separate models. One has full sketches of panels that
 are far apart. The other has crowded walls, where turned panels touch and overlap, holds clash,
 lines come in any order and names aren't all ASCII. The tests also try every character in a name
-and in a line, put typos at every position of the examples, and take 200,000 holds there and back
-with the built program.
+and in a line, put typos and a `#` at every position of the examples, and take 200,000 holds there
+and back with the built program.
 
 A million holds take about a second and 800 MB. Each panel is checked against all the others, so
 100,000 panels take about 20 seconds.

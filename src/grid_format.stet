@@ -120,6 +120,19 @@ fn Sketch.check_complete(self) {
 
 // A panel line begins a sketch at its top row, and any other line is the current sketch's next row.
 fn read_line(line: Line, edit current: Sketch?, edit wall: Wall) {
+  claim if line.words.any(word => word.has('#')) { fails }
+
+  // A mistake is on this line, unless the line ends a sketch too soon.
+  claim if fails mistake {
+    if syntax.is_panel_line(line)
+        and old current is some(earlier)
+        and earlier.rows_read < earlier.named.panel.rows {
+      mistake.line == earlier.named.line
+    } else {
+      mistake.line == line.number
+    }
+  }
+
   claim if succeeds { current is not none }
   claim if succeeds and syntax.is_panel_line(line) {
     current is some(sketch)
@@ -158,8 +171,10 @@ fn read_line(line: Line, edit current: Sketch?, edit wall: Wall) {
     if (old wall).has_panel(given) { wall.has_panel(given) }
   }
 
+  // A sketch that ends too soon is a mistake on an earlier line, so it's reported first.
+  if syntax.is_panel_line(line) and current is some(sketch) { sketch.check_complete() }
+  line.check_no_hash()
   if syntax.is_panel_line(line) {
-    if current is some(sketch) { sketch.check_complete() }
     named = syntax.read_panel(line)
     placing.place_panel(edit wall, named)
     current = Sketch { named }

@@ -6,6 +6,18 @@ pub data Line { number: Int, words: List<Str> }
 
 pub fn Line.mistake(self, message: Str) -> Mistake { Mistake { line: @number, message } }
 
+// Refuses a '#' that's too close to a word to begin a comment. `each_line` leaves this to the
+// readers, since such a line can still reveal an earlier mistake, by ending a sketch too soon.
+pub fn Line.check_no_hash(self) {
+  claim succeeds == every word in @words { not word.has('#') }
+  claim if fails mistake { mistake.line == @number }
+
+  word = @words.first_where(word => word.has('#')) else return
+  fail @mistake(
+    "a name can't have a '#', and a comment needs a space before it, but found '{word}'"
+  )
+}
+
 // Names a character that can't be seen in a message.
 pub fn code_point_text(c: Char) -> Text { "U+{Int(c).hex(4).upper_ascii()}" }
 
@@ -37,8 +49,15 @@ fn split_line(number: Int, bytes: [u8]) -> Line? {
     fail Mistake { line: number, message: "lines have to end with LF or CR LF, not {shown}" }
   }
 
-  (content, _) = text.cut('#')
-  words = content.words().list()
+  var words = List<Str>()
+  for word in text.words() {
+    invariant words.map(kept => kept.bytes) + _rest.remaining() == bytes.word_list()
+    invariant every kept in words { not kept.starts_with("#") }
+
+    if word.starts_with("#") { break }
+    words.push(word)
+  }
+
   if words.is_empty() { none } else { Line { number, words } }
 }
 

@@ -11,6 +11,10 @@ test "comments and blank lines are skipped, but counted" {
   expect numbered("").is_empty()
 }
 
+test "a '#' in a word doesn't begin a comment, or hide one" {
+  expect numbered("a#b c# #d e#f") == ["1:a#b|c#"]
+}
+
 test "a file from Windows reads the same" {
   expect numbered("\u{feff}a b\r\n\r\nc\r\n") == ["1:a|b", "3:c"]
 }
@@ -39,6 +43,7 @@ test "whatever the character, no line is hidden and only spaces and tabs separat
       }
     } else {
       expect numbered("a{c}b # c{c}d") == [if c is ' ' | '\t' { "1:a|b" } else { "1:a{c}b" }]
+      expect numbered("a{c}#b") == [if c is ' ' | '\t' { "1:a" } else { "1:a{c}#b" }]
     }
   }
 }

@@ -44,7 +44,9 @@ fn read_hold(line: Line) -> Hold {
 
 // A line that can be read is accepted exactly when the wall has room for it.
 fn read_line(line: Line, edit wall: Wall) {
-  claim if line.words is ["panel", ..] and syntax.read_panel(line) returns named {
+  claim if line.words.any(word => word.has('#')) {
+    fails
+  } else if line.words is ["panel", ..] and syntax.read_panel(line) returns named {
     succeeds == (old wall).has_room_for_panel(named)
       and (fails or gains_panel(old wall, named, wall))
   } else if line.words is ["hold", ..] and read_hold(line) returns hold {
@@ -73,6 +75,7 @@ fn read_line(line: Line, edit wall: Wall) {
     if (old wall).includes(given) { wall.includes(given) }
   }
 
+  line.check_no_hash()
   match line.words {
     ["panel", ..] => placing.place_panel(edit wall, syntax.read_panel(line))
     ["hold", ..] => placing.place_hold(edit wall, read_hold(line))
