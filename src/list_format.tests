@@ -61,6 +61,11 @@ test "a hold has to be on its panel, as that's mounted" {
     == "3: hold 'crimp' is on panel 'roof', which no earlier line defines"
 }
 
+test "a mistyped size is refused before it can be drawn" {
+  expect error_of("panel a at 9,9 size 8x1200000000000")
+    == "3: the size '8x1200000000000' needs numbers from 1 to 1000"
+}
+
 test "a line that can't be read says what was expected" {
   expect error_of("hold crimp on slab at 0,0 facing N routes red blue")
     == "3: expected 'hold NAME on PANEL at X,Y facing DIRECTION [routes ROUTES]'"

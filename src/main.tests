@@ -95,6 +95,30 @@ test "a mistake before a '#' in a word is the one that's reported" with scenario
   })
 }
 
+test "a panel of more than 1000 columns or rows is refused" with scenarios {
+  with_tool(() => {
+    tall = "panel a at 0,0 size 2x1\npanel b at 2,0 size 1x1001 turned 90\n"
+    expect run_command("to-grids", input: tall) == CommandResult {
+      exit_code: 1,
+      stderr: "<stdin>:2: the size '1x1001' needs numbers from 1 to 1000\n",
+    }
+
+    wide = "panel a at 0,0 size 1001x1\n{". ".repeat(1000)}.\n"
+    expect run_command("to-list", input: wide) == CommandResult {
+      exit_code: 1,
+      stderr: "<stdin>:1: the size '1001x1' needs numbers from 1 to 1000\n",
+    }
+  })
+}
+
+test "a panel of 1000 columns is converted" with scenarios {
+  with_tool(() => {
+    header = "panel a at 5000,-7 size 1000x1 turned 270\n"
+    expect run_command("to-list", input: "{header}{". ".repeat(999)}jug:N:red\n")
+      == CommandResult { stdout: "{header}hold jug on a at 5000,992 facing W routes red\n" }
+  })
+}
+
 test "giving a command the other format is a mistake" with scenarios {
   with_tool(() => {
     expect run_command("to-list gym.list") == CommandResult {
