@@ -116,6 +116,14 @@ pub proof fn holds_turn_with_their_panel(panel: Panel, from: Cell, to: Cell, ske
   claim panel.bolt_at(to).y == panel.bolt_at(from).y + panel.turn.to_wall(sketched).up
 }
 
+// No panel is too large to draw, either as it's sketched or as it's mounted.
+claim every panel: Panel {
+  panel.columns <= 1000
+    and panel.rows <= 1000
+    and panel.right() - panel.x < 1000
+    and panel.top() - panel.y < 1000
+}
+
 // A turn is clockwise, and never mirrors: up becomes right, and right becomes down.
 claim every sketched: Direction {
   Turn.upright.to_wall(sketched) == sketched

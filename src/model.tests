@@ -206,3 +206,21 @@ test "a '#' anywhere begins a comment after a space, or else is refused at its l
   expect_comment_or_refusal(example_grids.utf8_lossy().replace(" ", space), to_list)
   expect_comment_or_refusal(example_list.utf8_lossy().replace(" ", space), to_grids)
 }
+
+// The last two don't fit in an Int.
+const too_long: List<Text> = [
+  "1001",
+  "+01001",
+  "999999999999999999",
+  "1000000000000000000",
+  "9223372036854775808",
+  "+1000000000000000000000000000000000000000",
+]
+
+test "however large a side is and however it's turned, the refusal gives the limit" {
+  long = each(too_long)
+  size = each("{long}x1", "1000x{long}", "{long}x{long}")
+  input = "# top\npanel a at 0,0 size {size} turned {each(0, 90, 180, 270)}\n"
+  expect list_format.read(input) fails Mistake { line: 2, message } and message.ends_with(" 1000")
+  expect grid_format.read(input) fails Mistake { line: 2, message } and message.ends_with(" 1000")
+}

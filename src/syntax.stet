@@ -95,6 +95,12 @@ fn read_corner(line: Line, word: Str) -> (Coordinate, Coordinate) {
 }
 
 fn read_size(line: Line, word: Str) -> (Length, Length) {
+  claim every columns: Int, rows: Int {
+    if is_pair(word, columns, 'x', rows) {
+      succeeds == (1 <= columns <= 1000 and 1 <= rows <= 1000)
+    }
+  }
+
   size = number_pair(word, "x")
     else fail line.mistake("expected a size such as 8x12, but found '{word}'")
   (some(columns), some(rows)) = (Length.of(size.0), Length.of(size.1))
