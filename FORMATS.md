@@ -21,10 +21,11 @@ A **panel line** carries all of a panel's details, and is the same in both forma
 
     panel NAME at X,Y size COLUMNSxROWS [turned 0|90|180|270]
 
-- `size` is the panel as it's sketched, before any turn. It's at least `1x1`.
+- `size` is the panel as it's sketched, before any turn. It has from 1 to 1000 columns and from 1
+  to 1000 rows, however it's turned. A larger size is an error.
 - `turned` is how many degrees clockwise from its sketch the panel is mounted. The default is 0.
-- `at` is the bottom left bolt of the area that the panel covers once it's mounted.
-- These numbers have at most 18 digits.
+- `at` is the bottom left bolt of the area that the panel covers once it's mounted. Its numbers
+  have at most 18 digits.
 
 ## Grids
 Each panel line is followed by its sketch: exactly ROWS lines of COLUMNS cells, top row first. A

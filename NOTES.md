@@ -11,6 +11,7 @@ None.
 5. No hold, route or panel is lost or made up. Input with a mistake gives no output at all.
 6. No part of a word is ever dropped as a comment. Either the whole word is read, or the input is
    refused at that line.
+7. No panel of more than 1000 columns or 1000 rows is accepted, in either format.
 
 ## Other rules
 FORMATS.md defines both text formats, and what counts as a mistake in them.

@@ -2,7 +2,7 @@
 
 Converts route setters' text grids of climbing wall panels to a list of hold placements, with each
 hold's position and direction on the wall, and converts such a list back to grids.
-[FORMATS.md](FORMATS.md) defines both formats.
+[FORMATS.md](FORMATS.md) defines both formats. A panel has at most 1000 columns and 1000 rows.
 
 ## Running it
 Build it with `stet build`, which writes tmp/main. Copy that to your PATH as `climbwall`.
@@ -38,6 +38,7 @@ For every panel and turn (src/geometry.stet):
 - A cell or a direction that's taken to the wall and back is unchanged, and so is one that's taken
   from the wall to the sketch and back.
 - Turns are clockwise, and a hold that points at its neighbor in the sketch still does on the wall.
+- No panel has more than 1000 columns or 1000 rows, as it's sketched or as it's mounted.
 
 For every wall that the program builds in memory (src/wall.stet and src/placing.stet):
 - No two holds are on one bolt, no two panels overlap, and every hold is on its panel.
@@ -55,7 +56,8 @@ For reading (src/lines.stet, src/syntax.stet, src/grid_format.stet and src/list_
 - No part of a word is dropped as a comment, which starts at the first word that begins with `#`.
   A line with a `#` in any word before that is refused. The mistake is on that line, unless it's a
   panel line that ends the sketch before it too soon.
-- A panel gets the name, position, size and turn on its line.
+- A panel gets the name, position, size and turn on its line. A size is accepted exactly when both
+  of its numbers are from 1 to 1000.
 - A hold in a grid gets its cell's bolt, its sketched direction after the panel's turn, and the name
   and routes in that cell. No cell is skipped, and a sketch is accepted only at its panel's size.
 - A hold in a list gets the name, panel, position, direction and routes on its line.
@@ -86,8 +88,8 @@ tested. So are these parts of it:
 The tests compare both conversions with two separate models. One has full sketches of panels that
 are far apart. The other has crowded walls, where turned panels touch and overlap, holds clash,
 lines come in any order and names aren't all ASCII. The tests also try every character in a name
-and in a line, put typos and a `#` at every position of the examples, and take 200,000 holds there
-and back with the built program.
+and in a line, put typos and a `#` at every position of the examples, and take a full 1000x1000
+panel, and a wall of 2000 panels, there and back with the built program.
 
 A million holds take about a second and 800 MB. Each panel is checked against all the others, so
 100,000 panels take about 20 seconds.

@@ -23,8 +23,11 @@ pub table Turn   | degrees: Int {
 // With 18 digits, a position plus a length always fits in an Int.
 const max_number = 999_999_999_999_999_999
 
+// The most columns or rows that a panel may have, so that a mistyped size can't fill a disk.
+pub const max_length = 1000
+
 pub type Coordinate = Int where -max_number <= it <= max_number
-pub type Length = Int where 1 <= it <= max_number
+pub type Length = Int where 1 <= it <= max_length
 
 // A bolt hole on the wall. y grows upward.
 pub data Bolt { x: Int, y: Int }

@@ -20,7 +20,7 @@ test "panels that touch don't overlap, but a turn can make them" {
 }
 
 test "the largest panel fits at the farthest position" (turn: Turn) {
-  panel = Panel { x: max_number, y: max_number, columns: max_number, rows: max_number, turn }
-  far = Bolt { x: 2 * max_number - 1, y: 2 * max_number - 1 }
+  panel = Panel { x: max_number, y: max_number, columns: max_length, rows: max_length, turn }
+  far = Bolt { x: max_number + max_length - 1, y: max_number + max_length - 1 }
   expect panel.bolt_at(panel.cell_at(far)) == far
 }

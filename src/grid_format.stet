@@ -256,7 +256,7 @@ pub proof fn a_drawn_hold_comes_back(line: Line, named: NamedPanel, hold: Hold) 
   parts_join(hold.name.bytes + [':'] + label, ':', syntax.routes_text(hold.routes))
 }
 
-// One short line of a list can describe a huge panel, so nothing is stored for an empty cell.
+// One short line of a list can describe a million cells, so nothing is stored for an empty one.
 data Drawing { panel: Panel, texts: Map<Cell, Text>, column_widths: Map<Int, Int> }
 
 fn draw(section: Section) -> Drawing {

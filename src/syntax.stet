@@ -1,6 +1,6 @@
 // Reads and writes the parts that both formats share: names, directions, routes and panel lines.
 import unicode
-import ./geometry { Bolt, Coordinate, Direction, Length, Panel, Turn }
+import ./geometry { Bolt, Coordinate, Direction, Length, Panel, Turn, max_length }
 import ./lines { Line }
 import ./wall { NamedPanel }
 
@@ -94,6 +94,12 @@ fn read_corner(line: Line, word: Str) -> (Coordinate, Coordinate) {
   (x, y)
 }
 
+// Says whether the word is a whole number, even one that's too large for an Int.
+fn is_number(word: Str) -> Bool {
+  _ = word.parse_int() catch e { return e is not :malformed }
+  true
+}
+
 fn read_size(line: Line, word: Str) -> (Length, Length) {
   claim every columns: Int, rows: Int {
     if is_pair(word, columns, 'x', rows) {
@@ -101,11 +107,16 @@ fn read_size(line: Line, word: Str) -> (Length, Length) {
     }
   }
 
-  size = number_pair(word, "x")
-    else fail line.mistake("expected a size such as 8x12, but found '{word}'")
-  (some(columns), some(rows)) = (Length.of(size.0), Length.of(size.1))
-    else fail line.mistake("the size '{word}' needs positive numbers of at most 18 digits")
-  (columns, rows)
+  if number_pair(word, "x") is some(size)
+      and (Length.of(size.0), Length.of(size.1)) is (some(columns), some(rows)) {
+    return (columns, rows)
+  }
+
+  if word.cut('x') is (first, some(second)) and is_number(first) and is_number(second) {
+    fail line.mistake("the size '{word}' needs numbers from 1 to {max_length}")
+  }
+
+  fail line.mistake("expected a size such as 8x12, but found '{word}'")
 }
 
 fn read_turn(line: Line, word: Str) -> Turn {

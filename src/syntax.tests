@@ -15,6 +15,12 @@ test "a panel is upright unless it's turned" {
     == Panel { x: -1, y: 2, columns: 3, rows: 4, turn: :upright }
 }
 
+test "the largest panel may be at the farthest position, and have signs and leading zeros" {
+  far = 999_999_999_999_999_999
+  expect read_panel(line_of("panel a at {far},-{far} size +1000x{"0".repeat(30)}1000")).panel
+    == Panel { x: far, y: -far, columns: 1000, rows: 1000, turn: :upright }
+}
+
 test "each mistake in a panel line is explained" {
   expect panel_error("panel a at 0,0 size 1x1 turned")
     == "expected 'panel NAME at X,Y size COLUMNSxROWS [turned DEGREES]'"
@@ -22,8 +28,9 @@ test "each mistake in a panel line is explained" {
   expect panel_error("panel a at 0,-1000000000000000000 size 1x1")
     == "the position '0,-1000000000000000000' has a number of more than 18 digits"
   expect panel_error("panel a at 0,0 size 1x") == "expected a size such as 8x12, but found '1x'"
-  expect panel_error("panel a at 0,0 size 0x1")
-    == "the size '0x1' needs positive numbers of at most 18 digits"
+  expect panel_error("panel a at 0,0 size 0x1") == "the size '0x1' needs numbers from 1 to 1000"
+  expect panel_error("panel a at 0,0 size 99999999999999999999ax1")
+    == "expected a size such as 8x12, but found '99999999999999999999ax1'"
   expect panel_error("panel a at 0,0 size 1x1 turned 45")
     == "expected a turn of 0, 90, 180 or 270, but found '45'"
   expect panel_error("panel a:b at 0,0 size 1x1") == "the panel name 'a:b' can't contain ':'"

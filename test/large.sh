@@ -29,7 +29,15 @@ round_trip() {
 
 round_trip 2000 10
 round_trip 2 300
+round_trip 1 1000
 
-# A huge panel is printed as it goes, and is never held in memory.
-echo 'panel huge at 0,0 size 999999999999x999999999999' > huge
+# A mistyped size prints nothing. `head` keeps the disk safe if that ever changes.
+echo 'panel a at 0,0 size 8x1200000000000' > mistyped
+[ "$("$PROGRAM" to-grids mistyped 2> err | head -c 1000 | wc -c)" -eq 0 ]
+grep -q '^mistyped:1: .* 1000$' err
+
+# A huge wall, of 30 GB, is printed as it goes, and is never held in memory.
+awk 'BEGIN {
+  for (p = 0; p < 10000; p++) printf "panel p%d at %d,0 size 1000x1000\n", p, p * 1000
+}' > huge
 [ "$("$PROGRAM" to-grids huge | head -c 1000000 | wc -c)" -eq 1000000 ]
