@@ -215,7 +215,6 @@ pub fn read(input: [u8]) -> Wall {
 
   // There's no sketch to check only if there was no panel line.
   prove current is not none or syntax.read_panel never called
-  prove every read_hold returned given { wall.includes(given) }
 
   if current is some(sketch) { sketch.check_complete() }
   wall

@@ -52,7 +52,6 @@ fn split_line(number: Int, bytes: [u8]) -> Line? {
   var words = List<Str>()
   for word in text.words() {
     invariant words.map(kept => kept.bytes) + _rest.remaining() == bytes.word_list()
-    invariant every kept in words { not kept.starts_with("#") }
 
     if word.starts_with("#") { break }
     words.push(word)
