@@ -30,7 +30,7 @@ That includes emoji such as ❤️ and 🧗‍♀️, and some Persian spellings
 Only the first mistake is reported. A sketch with too few rows is a mistake on its panel's line,
 which is found at the next panel line or the end of the input. So a mistake in one of its rows comes
 before it, and so does a next line that isn't UTF-8 or has an unusual line break. On one line, a `#`
-in a word comes before any mistake in the other words, or in the rest of that word.
+in a word is reported before anything else that's wrong with the words.
 
 If the hold or panel that's in the way was given several times, an error names its first line.
 

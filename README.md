@@ -56,8 +56,8 @@ For reading (src/lines.stet, src/syntax.stet, src/grid_format.stet and src/list_
 - No part of a word is dropped as a comment, which starts at the first word that begins with `#`.
   A line with a `#` in any word before that is refused. The mistake is on that line, unless it's a
   panel line that ends the sketch before it too soon.
-- A panel gets the name, position, size and turn on its line. A size is accepted exactly when both
-  of its numbers are from 1 to 1000.
+- A panel gets the name, position, size and turn on its line. The check of its size passes exactly
+  when both numbers are from 1 to 1000.
 - A hold in a grid gets its cell's bolt, its sketched direction after the panel's turn, and the name
   and routes in that cell. No cell is skipped, and a sketch is accepted only at its panel's size.
 - A hold in a list gets the name, panel, position, direction and routes on its line.
@@ -83,6 +83,7 @@ tested. So are these parts of it:
 - That well-formed text is accepted. The proofs about reading mostly say what happens if it is.
 - The text that's written for a panel line, a hold line's keywords and a list of routes, the padding
   between cells, and that each line and cell reaches the output.
+- That the mistake that's reported is the first one in the input.
 - The wording of each message, including the earlier line's number, and the exact exit codes.
 
 The tests compare both conversions with two separate models. One has full sketches of panels that
