@@ -12,9 +12,15 @@ None.
 6. No part of a word is ever dropped as a comment. Either the whole word is read, or the input is
    refused at that line.
 7. No panel of more than 1000 columns or 1000 rows is accepted, in either format.
+8. Doing a reset's steps in order on OLD gives exactly NEW: its panels, and each hold's bolt,
+   direction and routes.
+9. Each step can be done when it's reached. No hold goes on a taken bolt or is up twice, no panel is
+   mounted over another, and no panel leaves for good with a hold on it.
+10. A hold that stays, in the same cell of a panel with the same name and size, is never taken down.
 
 ## Other rules
-FORMATS.md defines both text formats, and what counts as a mistake in them.
+FORMATS.md defines both text formats, and what counts as a mistake in them. It also says how `reset`
+tells them apart, and gives the steps of a reset and their order.
 
 A hold's name is one physical hold, so two jugs need two names, such as `jug1` and `jug2`.
 
@@ -40,3 +46,12 @@ back. A turn may have neither.
 An accent counts as a visible character, even with no letter before it.
 
 A byte-order mark is ignored at the very start of the input, and so is a CR at the very end.
+
+`reset` reads both files before it looks for mistakes, and reports OLD's before NEW's.
+
+A line that isn't UTF-8, or has an unusual line break, still counts when `reset` tells a file's
+format. As anywhere else, only spaces and tabs separate its words.
+
+A panel that's turned has other details, and is remounted, even if it covers the same bolts.
+
+Planning a reset takes about as long as converting both files.
