@@ -78,3 +78,23 @@ pub fn each_line<E>(input: [u8], handle: fn(Line) fails E | Mistake) {
     if split_line(number, bytes) is some(line) { handle(line) }
   }
 }
+
+const word_gaps = ascii_set(" \t")
+
+// Returns none if the line has no words before its comment.
+fn first_word(bytes: [u8]) -> [u8]? {
+  line = bytes.strip_suffix("\r") else bytes
+  rest = line[line.skip(0, word_gaps)..]
+  if rest.is_empty() or rest.starts_with("#") { return none }
+  rest[..rest.find_in(word_gaps) else rest.size]
+}
+
+// Returns the earliest word that begins a line and is wanted. Unlike `each_line`, this refuses no
+// line, since a mistake that it reported might not be the first one in the input.
+pub fn find_first_word(input: [u8], is_wanted: fn([u8]) -> Bool) -> [u8]? {
+  for bytes in (input.strip_prefix("\u{feff}") else input).split('\n') {
+    if first_word(bytes) is some(word) and is_wanted(word) { return word }
+  }
+
+  none
+}
