@@ -148,7 +148,9 @@ pub fn read_panel(line: Line) -> NamedPanel {
   NamedPanel { name: read_name(line, "panel", name), panel, line: line.number }
 }
 
-pub fn panel_text(named: NamedPanel) -> Text {
-  Panel { x, y, columns, rows, turn } = named.panel
-  "panel {named.name} at {x},{y} size {columns}x{rows} turned {turn.degrees}"
+pub fn details_text(panel: Panel) -> Text {
+  Panel { x, y, columns, rows, turn } = panel
+  "at {x},{y} size {columns}x{rows} turned {turn.degrees}"
 }
+
+pub fn panel_text(named: NamedPanel) -> Text { "panel {named.name} {details_text(named.panel)}" }

@@ -282,3 +282,10 @@ pub fn Wall.sections(self) -> List<Section> {
 
   sections
 }
+
+// Returns the holds in the order that a list has them.
+pub fn Wall.listed_holds(self) -> List<Hold> {
+  var holds = List<Hold>()
+  for section in take @sections() { holds.append(take section.holds) }
+  holds
+}
