@@ -76,3 +76,34 @@ These are errors. Each is reported at the later line, and names the earlier one:
 Each panel is written once, in the order of its first line, even if it has no holds. In a list its
 holds follow it, from the top of the wall down and then from left to right. Routes are sorted by
 code point. Comments and spacing aren't kept.
+
+## Resets
+`climbwall reset OLD NEW` prints the work that turns one layout into another.
+
+Each file may be grids or a list. Its format is told by its first line that has words before any
+comment and isn't a panel line. If that line's first word is `hold`, or there's no such line, the
+file is a list. Otherwise it's grids. An empty file is a bare wall.
+
+A hold is known by its name. A panel is the same panel if it has the same name and the same `size`,
+as sketched. A hold **stays** if it's in the same cell of the same panel's sketch in both layouts.
+Holds ride with their panel when it's moved or turned, so a hold can stay although its position and
+direction on the wall change.
+
+Each step has a line, and they come in four groups, with no blank lines:
+
+1. For each hold of OLD that doesn't stay, in the order of OLD's list and at its old position:
+   - `strip HOLD on PANEL at X,Y` if NEW doesn't have it.
+   - `lift HOLD on PANEL at X,Y` if NEW has it, so that it's kept at hand.
+2. `unmount PANEL` for each panel of OLD that NEW lacks or gives other details, in OLD's order.
+3. `mount PANEL at X,Y size COLUMNSxROWS turned DEGREES` for each panel of NEW that OLD lacks or
+   gives other details, in NEW's order.
+4. For each hold of NEW, in the order of NEW's list, with its new position and direction on the wall:
+   - `set HOLD on PANEL at X,Y facing DIRECTION [routes ROUTES]` if it's new or was lifted. This
+     gives all of its routes.
+   - `turn HOLD on PANEL at X,Y facing DIRECTION` if it stays, but its direction in the sketch
+     differs.
+   - `tag HOLD on PANEL at X,Y [add ROUTES] [drop ROUTES]` if it stays, but its routes differ. This
+     follows its `turn`, if it has one.
+
+A layout's list is in the order that the converter writes. Routes are written as in a list, and a
+part in brackets is left out if it has none. If there's nothing to do, nothing is printed.

@@ -1,8 +1,9 @@
 # climbwall
 
 Converts route setters' text grids of climbing wall panels to a list of hold placements, with each
-hold's position and direction on the wall, and converts such a list back to grids.
-[FORMATS.md](FORMATS.md) defines both formats. A panel has at most 1000 columns and 1000 rows.
+hold's position and direction on the wall, and converts such a list back to grids. It also plans a
+reset, which is the work that turns one layout into another. [FORMATS.md](FORMATS.md) defines both
+formats and the steps of a reset. A panel has at most 1000 columns and 1000 rows.
 
 ## Running it
 Build it with `stet build`, which writes tmp/main. Copy that to your PATH as `climbwall`.
@@ -11,7 +12,7 @@ Build it with `stet build`, which writes tmp/main. Copy that to your PATH as `cl
     climbwall to-grids examples/gym.list
     climbwall to-list examples/gym.grids | climbwall to-grids
 
-Each command reads the file, or standard input, and prints the result. This sketch of a panel that's
+A conversion reads the file, or standard input, and prints the result. This sketch of a panel that's
 mounted a quarter turn clockwise:
 
     panel corner at 3,0 size 3x2 turned 90
@@ -24,6 +25,19 @@ becomes this list:
     hold pinch1 on corner at 4,2 facing E routes blue,red
     hold sloper1 on corner at 3,0 facing NW
 
+`climbwall reset OLD NEW` prints what comes down and what goes up, in an order that can be followed.
+Each file may be grids or a list, and one of them may be `-`, for standard input. A hold that keeps
+its cell stays up, even if its routes change or its panel is remounted, as `jug1` and `pinch1` do:
+
+    $ climbwall reset examples/gym.list examples/next_week.grids
+    strip crimp1 on slab at 0,0
+    lift sloper1 on corner at 3,0
+    unmount corner
+    mount corner at 3,0 size 3x2 turned 180
+    turn jug1 on slab at 1,1 facing NE
+    tag jug1 on slab at 1,1 add green drop red
+    set sloper1 on slab at 1,0 facing S routes green
+
 The first mistake in the input stops the command before it prints any result:
 
     $ (cat examples/gym.list; echo 'hold crimp2 on slab at 1,1 facing S') | climbwall to-grids
@@ -31,7 +45,8 @@ The first mistake in the input stops the command before it prints any result:
 
 The exit code is 1 for a mistake in the input, 2 for a wrong command line or a file that can't be
 read, and 3 if the output can't be written. If the reader of a pipe stops early, as `head` does, it
-ends quietly with 141. It never changes a file.
+ends quietly with 141. It never changes a file. `reset` reads both files before it looks for
+mistakes, and reports OLD's first. It exits with 0 whether or not there's work to do.
 
 ## What's proved
 For every panel and turn (src/geometry.stet):

@@ -1,27 +1,26 @@
-// The command line: reads one format into a wall, and prints the wall in the other.
+// The command line: prints a wall in the other format, or the steps from one wall to another.
 import cli
 import io
 import system
 import ./grid_format
+import ./layout { Format }
 import ./lines { Mistake }
 import ./list_format
+import ./reset
+import ./step_format
 
-// Converts grids of climbing wall panels to a list of hold placements, and back.
+// Converts grids of climbing wall panels to a list of hold placements, and back, and plans resets.
 // With no FILE, or with -, it reads standard input.
+// OLD and NEW may each be grids or a list, and one of them may be -.
 type Command =
-  | to_list(file: cli.FileOrDash?)   // read grids, and print a placement list
-  | to_grids(file: cli.FileOrDash?)  // read a placement list, and print grids
+  | to_list(file: cli.FileOrDash?)                   // read grids, and print a placement list
+  | to_grids(file: cli.FileOrDash?)                  // read a placement list, and print grids
+  | reset(old: cli.FileOrDash, new: cli.FileOrDash)  // print the steps that turn OLD into NEW
 
 Command is cli.Cli
 
-fn Command.file(self) -> cli.FileOrDash? {
-  match self {
-    :to_list(file) | :to_grids(file) => file
-  }
-}
-
 // The whole input is checked before anything is printed, so a mistake leaves no partial output.
-fn convert(command: Command, input: [u8]) {
+fn convert(from: Format, input: [u8]) {
   claim before io.with_stdout(_) { grid_format.read returned _ or list_format.read returned _ }
   claim if fails Mistake(_) { io.with_stdout never called }
   claim never uses Stdout except [io.with_stdout]
@@ -38,16 +37,16 @@ fn convert(command: Command, input: [u8]) {
 
   // The format that was asked for is written once, and the other not at all.
   claim if succeeds {
-    list_format.write.calls.size == Int(command is :to_list(_))
-      and grid_format.write.calls.size == Int(command is :to_grids(_))
+    list_format.write.calls.size == Int(from is :grids)
+      and grid_format.write.calls.size == Int(from is :list)
   }
 
-  match command {
-    :to_list(_) => {
+  match from {
+    :grids => {
       wall = grid_format.read(input)
       io.with_stdout(add => list_format.write(wall, add))
     }
-    :to_grids(_) => {
+    :list => {
       wall = list_format.read(input)
       io.with_stdout(add => grid_format.write(wall, add))
     }
@@ -60,32 +59,65 @@ fn report_mistake(file: cli.File?, mistake: Mistake) -> u8 {
   io.report(1, system.unquoted_line("{source}:{mistake.line}: {mistake.message}"))
 }
 
-fn main() -> u8 {
-  // Nothing else prints to standard output, apart from the help.
-  claim never uses Stdout except [convert, cli.read, cli.report]
-  claim if convert failed _ { result != 0 }
+fn report_unreadable(reason: io.Error) -> u8 { io.report(2, "climbwall: {reason}") }
 
-  // Once a command has been given, 0 means that it was carried out on all the input that was read.
-  claim if result == 0 {
-    after cli.read<Command> returned _ { convert returned _ }
-  }
+fn report_lost_output(reason: io.Error) -> u8 {
+  io.report(3, "climbwall: the output is incomplete: {reason}")
+}
 
-  claim before convert(given, bytes) {
-    last cli.read<Command> returned given and last io.Reader.read_all returned bytes
-  }
+// Reads standard input if there's no file.
+fn read_input(file: cli.File?) -> List<u8> { io.reader_or_stdin(file?.path()).read_all() }
 
-  command = cli.read<Command>("climbwall") catch e { return cli.report(e) }
-  file = command.file()?.file()
-  input = io.reader_or_stdin(file?.path()).read_all() catch e {
-    return io.report(2, "climbwall: {e}")
-  }
-
-  convert(command, input) catch e {
+fn run_conversion(from: Format, file: cli.File?) -> u8 {
+  input = read_input(file) catch e { return report_unreadable(e) }
+  convert(from, input) catch e {
     return match e {
       Mistake(mistake) => report_mistake(file, mistake)
-      io.Error(reason) => io.report(3, "climbwall: the output is incomplete: {reason}")
+      io.Error(reason) => report_lost_output(reason)
     }
   }
 
   0
+}
+
+fn run_reset(old_file: cli.File?, new_file: cli.File?) -> u8 {
+  if old_file is none and new_file is none {
+    return cli.report(cli.invalid("climbwall", "only one of OLD and NEW can be -"))
+  }
+
+  // A file that can't be read is reported before a mistake in either one.
+  old_input = read_input(old_file) catch e { return report_unreadable(e) }
+  new_input = read_input(new_file) catch e { return report_unreadable(e) }
+  before = layout.read(old_input) catch mistake { return report_mistake(old_file, mistake) }
+  after = layout.read(new_input) catch mistake { return report_mistake(new_file, mistake) }
+
+  steps = reset.plan(before, after)
+  io.with_stdout(add => step_format.write(steps, add)) catch e { return report_lost_output(e) }
+  0
+}
+
+fn main() -> u8 {
+  // Nothing else prints to standard output, apart from the help.
+  claim never uses Stdout except [convert, run_reset, cli.read, cli.report]
+  claim if convert failed _ { result != 0 }
+
+  // Once a conversion has been asked for, 0 means that it was carried out on all the input that was
+  // read.
+  claim if result == 0 {
+    after cli.read<Command> returned :to_list(_) | :to_grids(_) { convert returned _ }
+  }
+
+  claim before convert(from, bytes) {
+    last io.Reader.read_all returned bytes and match from {
+      :grids => last cli.read<Command> returned :to_list(_)
+      :list => last cli.read<Command> returned :to_grids(_)
+    }
+  }
+
+  command = cli.read<Command>("climbwall") catch e { return cli.report(e) }
+  match command {
+    :to_list(file) => run_conversion(:grids, file?.file())
+    :to_grids(file) => run_conversion(:list, file?.file())
+    :reset(old_file, new_file) => run_reset(old_file.file(), new_file.file())
+  }
 }

@@ -3,6 +3,7 @@ import server/scenarios { CommandResult, run_command, start_command }
 
 const grids: Str = embed "../examples/gym.grids"
 const list: Str = embed "../examples/gym.list"
+const next_week: Str = embed "../examples/next_week.grids"
 
 fn with_tool(scene: fn()) {
   scenarios.run(main, autostart: false, files: [("gym.grids", grids), ("gym.list", list)], scene)
@@ -145,8 +146,67 @@ test "a missing file or a wrong command line exits with 2" with scenarios {
 
 test "a reader that goes away ends the tool with 141" with scenarios {
   with_tool(() => {
-    process = start_command("to-list gym.grids")
+    scenarios.write_file("empty", "")
+    process = start_command(each("to-list gym.grids", "reset empty gym.list"))
     process.close_output()
     expect process.wait_for_exit(1m) == 141
+  })
+}
+
+test "a reset reads either format, from files or standard input" with scenarios {
+  with_tool(() => {
+    steps = """
+      strip crimp1 on slab at 0,0
+      lift sloper1 on corner at 3,0
+      unmount corner
+      mount corner at 3,0 size 3x2 turned 180
+      turn jug1 on slab at 1,1 facing NE
+      tag jug1 on slab at 1,1 add green drop red
+      set sloper1 on slab at 1,0 facing S routes green
+      """
+    work = CommandResult { stdout: "{steps}\n" }
+    scenarios.write_file("next.grids", next_week)
+    expect run_command("reset gym.grids next.grids") == work
+    expect run_command("reset - next.grids", input: list) == work
+    expect run_command("reset gym.list -", input: next_week) == work
+    expect run_command("reset gym.list gym.grids") == CommandResult {}
+  })
+}
+
+test "a reset reports a mistake as a conversion does, and OLD's first" with scenarios {
+  with_tool(() => {
+    short = "panel a at 0,0 size 2x1\nx:N\n"
+    scenarios.write_file("short.grids", short)
+    scenarios.write_file("old.grids", "panel a at 0,0 size 2x1\nx:N y:N\n")
+    scenarios.write_file(
+      "new.list",
+      "panel a at 0,0 size 2x1\nhold x on a at 1,0 facing N\nhold z on a at 1,0 facing N\n",
+    )
+
+    clash = CommandResult {
+      exit_code: 1,
+      stderr: "new.list:3: hold 'z' claims the bolt at 1,0, which 'x' has (line 2)\n",
+    }
+
+    expect run_command("reset old.grids new.list") == clash
+    expect run_command("reset new.list short.grids") == clash
+    expect run_command("reset short.grids new.list") == run_command("to-list short.grids")
+    expect run_command("reset old.grids -", input: short) == run_command("to-list", input: short)
+  })
+}
+
+test "a reset with a missing file or a wrong command line exits with 2, before any mistake"
+    with scenarios {
+  with_tool(() => {
+    scenarios.write_file("bad", "panel\n")
+    expect run_command(each("reset bad x", "reset x bad"))
+      == CommandResult { exit_code: 2, stderr: "climbwall: \"x\": no such file or folder\n" }
+
+    for wrong in ["reset", "reset bad", "reset bad bad bad", "reset - -"] {
+      expect run_command(wrong, input: "panel a at 0,0 size 1x1\n")
+        is CommandResult { exit_code: 2, stdout: "", .. }
+    }
+
+    expect run_command("--help").stdout.contains("reset OLD NEW")
   })
 }

@@ -25,6 +25,10 @@ diff list out
 expect_exit 0 "$PROGRAM" to-grids < list
 diff grids out
 
+printf 'panel a at 0,0 size 2x1 turned 90\njug:E:red  .\n' > turned
+expect_exit 0 "$PROGRAM" reset - turned < list
+echo 'turn jug on a at 0,1 facing S' | diff - out
+
 # A control character in the input mustn't reach the terminal.
 printf 'panel a\033[2J at 0,0 size 1x1\n' > bad
 expect_exit 1 "$PROGRAM" to-list bad
@@ -35,5 +39,7 @@ expect_text err 'no such file or folder'
 
 if [ -e /dev/full ]; then
   expect_exit 3 sh -c '"$PROGRAM" to-list grids > /dev/full'
+  expect_text err 'the output is incomplete'
+  expect_exit 3 sh -c '"$PROGRAM" reset grids turned > /dev/full'
   expect_text err 'the output is incomplete'
 fi
