@@ -5,7 +5,7 @@ import ./lines { Mistake }
 import ./model { Heading, UpToThree, compass, to_grids, to_list, without_padding }
 
 // These are in the order of their code points. Several look like the formats' own words.
-const names: List<Text> = [
+pub const names: List<Text> = [
   ".",
   "6a+",
   "Jug",
@@ -19,30 +19,30 @@ const names: List<Text> = [
   "🧗",
 ]
 
-type Name = Int where 0 <= it < 11
-type Near = Int where -3 <= it <= 3
-type Side = Int where 1 <= it <= 3
+pub type Name = Int where 0 <= it < 11
+pub type Near = Int where -3 <= it <= 3
+pub type Side = Int where 1 <= it <= 3
 
-data Board { name: Name, x: Near, y: Near, columns: Side, rows: Side, turns: UpToThree }
+pub data Board { name: Name, x: Near, y: Near, columns: Side, rows: Side, turns: UpToThree }
 
 // A hold as it's sketched. The routes come in any order, and may repeat.
 data Grip { name: Name, spot: u8, heading: Heading, routes: [Name?; 4] }
 
 // A u8 picks one of the boards or the holds that are on the wall so far.
-type Step =
+pub type Step =
   | mount(Board)
   | mount_again(u8)
   | bolt_on(u8, Grip)
   | share(u8, [Name?; 4])
   | twist(u8, Heading)
 
-type Format = grids | list
+pub type Format = grids | list
 
 // One bolt hole, both in the sketch and on the wall.
-data Hole { column: Int, row: Int, x: Int, y: Int }
+pub data Hole { column: Int, row: Int, x: Int, y: Int }
 
 // Turns the sketch as a sheet of paper. The holes come from the top down, and left to right.
-fn Board.holes(self) -> List<Hole> {
+pub fn Board.holes(self) -> List<Hole> {
   var sheet = List.filled_by(@rows, row => List.filled_by(@columns, column => (column, row)))
   for _ in 0..@turns {
     sheet = List.filled_by(sheet[0].size, across => sheet.reversed().map(row => row[across]))
@@ -62,12 +62,20 @@ fn Board.has_bolt(self, x: Int, y: Int) -> Bool {
   @holes().any(hole => hole.x == x and hole.y == y)
 }
 
-fn Board.header(self) -> Text {
+pub fn Board.header(self) -> Text {
   "panel {names[@name]} at {@x},{@y} size {@columns}x{@rows} turned {@turns * 90}\n"
 }
 
-data Mounted { board: Board, line: Int }
-data Bolted { board: Board, name: Name, hole: Hole, heading: Int, routes: List<Name>, line: Int }
+pub data Mounted { board: Board, line: Int }
+
+pub data Bolted {
+  board: Board,
+  name: Name,
+  hole: Hole,
+  heading: Int,
+  routes: List<Name>,
+  line: Int,
+}
 
 fn Bolted.routes_after(self, prefix: Str) -> Text {
   if @routes.is_empty() { "" } else { prefix + @routes.map(route => names[route]).join(",") }
@@ -95,7 +103,7 @@ fn Board.sketch(self, holds: [Bolted]) -> Text {
 }
 
 // `input` has all the lines that were accepted, in one format.
-data Model {
+pub data Model {
   format: Format,
   input: Text = "",
   boards: List<Mounted> = [],
@@ -122,7 +130,7 @@ fn Model.accept(edit self, text: Str) {
   @input += if @next_line() % 2 == 0 { text.replace("\u{fc}", "u\u{308}") } else { copy text }
 }
 
-fn Model.mount(edit self, board: Board) {
+pub fn Model.mount(edit self, board: Board) {
   text = if @format is :grids { board.sketch([]) } else { board.header() }
   in_the_way = @boards.filter(earlier => {
     shares_a_bolt = board.holes().any(hole => earlier.board.has_bolt(hole.x, hole.y))
@@ -141,7 +149,7 @@ fn Model.mount(edit self, board: Board) {
   @accept(text)
 }
 
-fn Model.bolt_on(edit self, new: Bolted) {
+pub fn Model.bolt_on(edit self, new: Bolted) {
   text = if @format is :grids { new.board.sketch([new]) } else { new.list_line() }
   line = @next_line() + if @format is :grids { 1 + new.hole.row } else { 0 }
   in_the_way = @holds.filter(earlier => {
@@ -165,13 +173,13 @@ fn Model.bolt_on(edit self, new: Bolted) {
   @accept(text)
 }
 
-fn pick<T: Copy>(items: [T], number: u8) -> T? {
+pub fn pick<T: Copy>(items: [T], number: u8) -> T? {
   if items.is_empty() { none } else { items[Int(number) % items.size] }
 }
 
-fn given(routes: [Name?; 4]) -> List<Name> { routes.filter_map(route => route) }
+pub fn given(routes: [Name?; 4]) -> List<Name> { routes.filter_map(route => route) }
 
-fn Model.take_step(edit self, step: Step) {
+pub fn Model.take_step(edit self, step: Step) {
   match step {
     :mount(board) => @mount(board)
     :mount_again(number) => if pick(@boards, number) is some(earlier) { @mount(earlier.board) }
@@ -190,13 +198,13 @@ fn Model.take_step(edit self, step: Step) {
 }
 
 // A step that's refused is left out, so the wall goes on filling up.
-fn built(format: Format, steps: [Step]) -> Model {
+pub fn built(format: Format, steps: [Step]) -> Model {
   var model = Model { format }
   for step in steps { model.take_step(step) }
   model
 }
 
-fn Model.holds_on(self, board: Board) -> List<Bolted> {
+pub fn Model.holds_on(self, board: Board) -> List<Bolted> {
   board.holes().flat_map(hole => @holds.filter(hold => hold.board == board and hold.hole == hole))
 }
 
@@ -208,7 +216,7 @@ fn Model.section(self, format: Format, board: Board) -> Text {
   }
 }
 
-fn Model.written(self, format: Format) -> Text {
+pub fn Model.written(self, format: Format) -> Text {
   @boards.map(mounted => @section(format, mounted.board)).join("\n")
 }
 
