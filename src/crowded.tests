@@ -58,7 +58,7 @@ pub fn Board.holes(self) -> List<Hole> {
   holes
 }
 
-fn Board.has_bolt(self, x: Int, y: Int) -> Bool {
+pub fn Board.has_bolt(self, x: Int, y: Int) -> Bool {
   @holes().any(hole => hole.x == x and hole.y == y)
 }
 

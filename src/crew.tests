@@ -1,0 +1,112 @@
+// A crew follows a reset's printed lines, one at a time, on a model of the wall. It doesn't know
+// how they were planned, and expects each step to be possible when it gets there.
+import ./crowded { Board, Hole, Model, names }
+import ./model { compass }
+import ./reset_model { Week, printed_steps, stays }
+
+// A hold is bolted to its panel, so this doesn't change when the panel is moved or turned.
+data Fixing { panel: Text, size: (Int, Int), cell: (Int, Int), heading: Int, routes: Set<Text> }
+
+data Gym {
+  boards: Map<Text, Board>,
+  holds: Map<Text, Fixing>,
+  at_hand: Set<Text> = Set(),
+  put_away: Set<Text> = Set(),
+}
+
+fn fixing(board: Board, hole: Hole, heading: Int, routes: Set<Text>) -> Fixing {
+  size: (Int, Int) = (board.columns, board.rows)
+  Fixing { panel: names[board.name], size, cell: (hole.column, hole.row), heading, routes }
+}
+
+fn gym_of(wall: Model) -> Gym {
+  Gym {
+    boards: Map.of(wall.boards, mounted => (names[mounted.board.name], mounted.board)),
+    holds: Map.of(wall.holds, hold => {
+      routes = Set.of(hold.routes.map(route => names[route]))
+      (names[hold.name], fixing(hold.board, hold.hole, hold.heading, routes))
+    }),
+  }
+}
+
+fn Gym.hole_at(self, panel: Str, bolt: Str) -> Hole {
+  @boards[panel].holes().first_where(hole => bolt == "{hole.x},{hole.y}")
+    else panic("the bolt isn't on that panel")
+}
+
+fn Gym.hold_at(self, panel: Str, bolt: Str) -> Text? {
+  hole = @hole_at(panel, bolt)
+  @holds
+    .filter((_, hold) => hold.panel == panel and hold.cell == (hole.column, hole.row))
+    .keys()
+    .first()
+}
+
+fn Gym.heading_on(self, panel: Str, facing: Str) -> Int {
+  on_wall = compass.find_where(label => label == facing) else panic("that's no direction")
+  (on_wall + 8 - 2 * @boards[panel].turns) % 8
+}
+
+fn Gym.mount(edit self, name: Str, board: Board) {
+  expect not @boards.has(name)
+  expect @boards.all((_, other) => board.holes().all(hole => not other.has_bolt(hole.x, hole.y)))
+
+  // A panel of another size is another panel, so the old one would have left with these holds.
+  expect @holds.all((_, hold) => hold.panel != name or hold.size == (board.columns, board.rows))
+  @boards[name] = board
+}
+
+// `words` is what follows the position or the direction, such as "add red drop blue".
+fn Fixing.change_routes(edit self, words: [Str]) {
+  for pair in words.chunks(2) {
+    for route in pair[1].split(',') {
+      expect if pair[0] == "drop" { @routes.swap_remove(route) } else { @routes.add(route) }
+    }
+  }
+}
+
+// A mount is looked up in `delivered`, by its whole line.
+fn Gym.follow(edit self, line: Str, delivered: [Board]) {
+  words = line.split(' ').list()
+  match words {
+    ["unmount", panel] => expect @boards.swap_remove(panel) is not none
+    ["mount", panel, ..] => {
+      board = delivered.first_where(board => board.header() == "panel{line.trim_prefix("mount")}\n")
+        else panic("NEW has no such panel")
+      @mount(panel, board)
+    }
+    ["set", name, "on", panel, "at", bolt, "facing", facing, ..] => {
+      expect @hold_at(panel, bolt) is none and not @holds.has(name) and not @put_away.has(name)
+      @at_hand.swap_remove(name)
+      @holds[name] =
+        fixing(@boards[panel], @hole_at(panel, bolt), @heading_on(panel, facing), Set())
+      @holds[name].change_routes(words[8..])
+    }
+    [verb, name, "on", panel, "at", bolt, ..] => {
+      expect @hold_at(panel, bolt) == name
+      match verb {
+        "strip" | "lift" => {
+          @holds.swap_remove(name)
+          if verb == "lift" { @at_hand.add(name) } else { @put_away.add(name) }
+        }
+        "turn" => @holds[name].heading = @heading_on(panel, words[7])
+        "tag" => @holds[name].change_routes(words[6..])
+        else => panic("that's no step")
+      }
+    }
+    else => panic("that's no step")
+  }
+}
+
+test "each printed step can be done in turn, and they end in NEW" (week: Week) {
+  (before, after) = week.walls()
+  staying = before.holds.filter(hold => stays(hold, after))
+  var gym = gym_of(before)
+  for line in printed_steps(before, after) {
+    gym.follow(line, after.boards.map(mounted => mounted.board))
+    expect staying.all(hold => gym.holds.has(names[hold.name]))
+  }
+
+  expect gym.boards == gym_of(after).boards and gym.holds == gym_of(after).holds
+  expect gym.at_hand.is_empty()
+}
