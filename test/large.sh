@@ -1,5 +1,5 @@
 #!/bin/sh
-# Takes walls far larger than any gym's there and back, with the built program, $PROGRAM.
+# Converts and resets walls far larger than any gym's, with the built program, $PROGRAM.
 set -eu
 
 # Prints PANELS full square panels, with SIDE bolts on a side and every turn and direction.
@@ -27,9 +27,21 @@ round_trip() {
   tr -s ' ' < back | cmp - grids
 }
 
+# Resets the wall of the last round trip to the edited grids, and counts the steps of each kind.
+expect_reset() {
+  sed "$1" grids | "$PROGRAM" reset list - > steps
+  counts=$(cut -d ' ' -f 1 steps | sort | uniq -c | awk '{ printf "%s%s %s", gap, $1, $2; gap = " " }')
+  [ "$counts" = "$2" ] || { echo "after $1, expected '$2', but got '$counts'"; exit 1; }
+}
+
 round_trip 2000 10
+expect_reset '' ''
+expect_reset 's/,0 size/,5 size/; s/blue/green/g' '2000 mount 200000 tag 2000 unmount'
+expect_reset 's/^panel p/panel q/' '200000 lift 2000 mount 200000 set 2000 unmount'
 round_trip 2 300
+expect_reset 's/h/g/g' '180000 set 180000 strip'
 round_trip 1 1000
+expect_reset 's/turned 0/turned 90/; s/:N:/:S:/g' '1 mount 125000 turn 1 unmount'
 
 # A mistyped size prints nothing. `head` keeps the disk safe if that ever changes.
 echo 'panel a at 0,0 size 8x1200000000000' > mistyped
