@@ -1,5 +1,11 @@
 // Plans the work that turns one wall into another. FORMATS.md defines the steps and their order.
+part reset_stages
+
 import ./geometry { Bolt, Cell, Direction, Length, Panel }
+import ./gym {
+  fixing_after, fixing_in, has_panels_of, is_on_route_after, may_do_in_order, panel_after, panel_in,
+  stays,
+}
 import ./wall { Hold, Wall }
 
 // Which hold a step is about, and where it is on the wall when the step is done.
@@ -36,12 +42,29 @@ fn sketched_direction(wall: Wall, hold: Hold) -> Direction {
 
 // Returns the other wall's record of one of this wall's holds, if the hold stays.
 fn staying(wall: Wall, hold: Hold, other: Wall) -> read Hold? {
+  proved require wall.holds.get(hold.name) == hold
+  claim (result is not none) == stays(wall, other, hold.name)
+  claim if result is some(twin) { other.holds.get(hold.name) == twin }
+
   twin = try other.holds.get(hold.name)
   if seat_of(wall, hold) == seat_of(other, twin) { twin } else { none }
 }
 
 fn take_holds_down(before: Wall, after: Wall, edit steps: List<Step>) {
-  for hold in before.listed_holds() {
+  proved require steps.is_empty()
+  claim may_do_in_order(before, after, steps) and has_panels_of(before, steps, before)
+  claim every name: Text { is_cleared(before, after, steps, name) }
+
+  holds = before.listed_holds()
+  for at, hold in holds {
+    invariant may_do_in_order(before, after, steps)
+    invariant has_panels_of(before, steps, before)
+    invariant every i in 0..at { is_cleared(before, after, steps, holds[i].name) }
+    invariant every i in at..holds.size { is_as_in(before, steps, before, holds[i].name) }
+    invariant every name: Text {
+      before.holds.has(name) or fixing_after(before, steps, name) is none
+    }
+
     if staying(before, hold, after) is not none { continue }
     site = site_of(hold)
     steps.push(if after.holds.has(hold.name) { :lift(site) } else { :strip(site) })
@@ -49,19 +72,58 @@ fn take_holds_down(before: Wall, after: Wall, edit steps: List<Step>) {
 }
 
 fn unmount_panels(before: Wall, after: Wall, edit steps: List<Step>) {
+  proved require may_do_in_order(before, after, steps), has_panels_of(before, steps, before)
+  proved require every name: Text { is_cleared(before, after, steps, name) }
+  claim may_do_in_order(before, after, steps)
+  claim every name: Text { is_cleared(before, after, steps, name) }
+  claim every name: Text { is_panel_cleared(before, after, steps, name) }
+
   for name, named in before.panels {
+    invariant may_do_in_order(before, after, steps)
+    invariant every hold: Text { is_cleared(before, after, steps, hold) }
+    invariant every other: Text {
+      if _rest.has(other) {
+        panel_after(before, steps, other) == panel_in(before, other)
+      } else {
+        is_panel_cleared(before, after, steps, other)
+      }
+    }
+
     if after.panels.get(name)?.panel != named.panel { steps.push(:unmount(name)) }
   }
 }
 
 fn mount_panels(before: Wall, after: Wall, edit steps: List<Step>) {
+  proved require may_do_in_order(before, after, steps)
+  proved require every name: Text { is_cleared(before, after, steps, name) }
+  proved require every name: Text { is_panel_cleared(before, after, steps, name) }
+  claim may_do_in_order(before, after, steps) and has_panels_of(before, steps, after)
+  claim every name: Text { is_cleared(before, after, steps, name) }
+
   for name, named in after.panels {
+    invariant may_do_in_order(before, after, steps)
+    invariant every hold: Text { is_cleared(before, after, steps, hold) }
+    invariant every other: Text {
+      if _rest.has(other) {
+        is_panel_cleared(before, after, steps, other)
+      } else {
+        panel_after(before, steps, other) == panel_in(after, other)
+      }
+    }
+
     if before.panels.get(name)?.panel != named.panel { steps.push(:mount(name, named.panel)) }
   }
 }
 
 // Adds the steps that one of the new wall's holds needs, once the panels are in place.
 fn finish_hold(before: Wall, after: Wall, hold: Hold, edit steps: List<Step>) {
+  proved require after.holds.get(hold.name) == hold, is_cleared(before, after, steps, hold.name)
+  proved require may_do_in_order(before, after, steps), has_panels_of(before, steps, after)
+  proved require are_holes_final(before, after, steps)
+  claim may_do_in_order(before, after, steps) and has_panels_of(before, steps, after)
+  claim is_as_in(before, steps, after, hold.name)
+  claim changes_only(before, old steps, steps, hold.name)
+
   earlier = staying(after, hold, before) else {
     steps.push(:set(site_of(hold), hold.facing, hold.routes))
     return
@@ -78,11 +140,36 @@ fn finish_hold(before: Wall, after: Wall, hold: Hold, edit steps: List<Step>) {
   }
 }
 
+fn finish_holds(before: Wall, after: Wall, edit steps: List<Step>) {
+  proved require may_do_in_order(before, after, steps), has_panels_of(before, steps, after)
+  proved require every name: Text { is_cleared(before, after, steps, name) }
+  claim may_do_in_order(before, after, steps) and has_panels_of(before, steps, after)
+  claim every _, hold in after.holds { is_as_in(before, steps, after, hold.name) }
+  claim are_holes_final(before, after, steps)
+
+  holds = after.listed_holds()
+  for at, hold in holds {
+    invariant may_do_in_order(before, after, steps)
+    invariant has_panels_of(before, steps, after)
+    invariant are_holes_final(before, after, steps)
+    invariant every i in 0..at { is_as_in(before, steps, after, holds[i].name) }
+    invariant every i in at..holds.size { is_cleared(before, after, steps, holds[i].name) }
+
+    finish_hold(before, after, hold, edit steps)
+  }
+}
+
 pub fn plan(before: Wall, after: Wall) -> List<Step> {
+  // The steps give exactly the new wall.
+  claim gym.ends_in(before, result, after)
+
+  // Each can be done when it's reached, and none takes down a hold that stays.
+  claim may_do_in_order(before, after, result)
+
   var steps = List<Step>()
   take_holds_down(before, after, edit steps)
   unmount_panels(before, after, edit steps)
   mount_panels(before, after, edit steps)
-  for hold in after.listed_holds() { finish_hold(before, after, hold, edit steps) }
+  finish_holds(before, after, edit steps)
   steps
 }

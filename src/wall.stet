@@ -283,9 +283,42 @@ pub fn Wall.sections(self) -> List<Section> {
   sections
 }
 
+// Says that these are the wall's holds, each exactly once.
+pub spec fn Wall.are_all_holds(self, holds: [Hold]) -> Bool {
+  (every _, hold in @holds { holds.has(hold) })
+    and (every hold in holds { @holds.get(hold.name) == hold })
+    and every j in 0..holds.size {
+      every i in 0..j { holds[i].name != holds[j].name }
+    }
+}
+
 // Returns the holds in the order that a list has them.
 pub fn Wall.listed_holds(self) -> List<Hold> {
-  var holds = List<Hold>()
-  for section in take @sections() { holds.append(take section.holds) }
+  claim @are_all_holds(result)
+
+  var sections = @sections(), holds = List<Hold>()
+  spec all = sections
+  prove every i in 0..all.size { all[i].named == @panels.values()[i] }
+  prove every j in 0..all.size {
+    every i in 0..j { all[i].named.name != all[j].named.name }
+  }
+
+  for at, section in take sections {
+    invariant every i in 0..at {
+      every hold in all[i].holds { holds.has(hold) }
+    }
+
+    invariant every hold in holds { @holds.get(hold.name) == hold }
+    invariant every hold in holds {
+      every i in at..all.size { hold.panel_name != all[i].named.name }
+    }
+
+    invariant every j in 0..holds.size {
+      every i in 0..j { holds[i].name != holds[j].name }
+    }
+
+    holds.append(take section.holds)
+  }
+
   holds
 }

@@ -1,0 +1,44 @@
+// What's true between the stages of a plan, which only its proof needs.
+part of reset
+
+// Says that the steps leave the hold as this wall has it, or down if the wall doesn't have it.
+spec fn is_as_in(before: Wall, steps: [Step], wall: Wall, name: Text) -> Bool {
+  fixing_after(before, steps, name) == fixing_in(wall, name) and every route: Text {
+    is_on_route_after(before, steps, name, route) == wall.is_on_route(name, route)
+  }
+}
+
+// Says that the hold is untouched if it stays, and otherwise is down.
+spec fn is_cleared(before: Wall, after: Wall, steps: [Step], name: Text) -> Bool {
+  if stays(before, after, name) {
+    is_as_in(before, steps, before, name)
+  } else {
+    fixing_after(before, steps, name) is none
+  }
+}
+
+// Says that a panel is mounted only if both walls have it, with the same details.
+spec fn is_panel_cleared(before: Wall, after: Wall, steps: [Step], name: Text) -> Bool {
+  panel = panel_in(before, name)
+  panel_after(before, steps, name) == if panel == panel_in(after, name) { panel } else { none }
+}
+
+// Says that each hold that's up is in the hole that the new wall has it in.
+spec fn are_holes_final(before: Wall, after: Wall, steps: [Step]) -> Bool {
+  every name: Text {
+    if fixing_after(before, steps, name) is some(fixing) {
+      fixing_in(after, name)?.hole == fixing.hole
+    }
+  }
+}
+
+spec fn changes_only(before: Wall, earlier: [Step], later: [Step], changed: Text) -> Bool {
+  (every name: Text {
+    name == changed or fixing_after(before, later, name) == fixing_after(before, earlier, name)
+  })
+    and every name: Text, route: Text {
+      name == changed
+        or is_on_route_after(before, later, name, route)
+          == is_on_route_after(before, earlier, name, route)
+    }
+}
