@@ -13,6 +13,12 @@ fn format_of(input: [u8]) -> Format {
 }
 
 pub fn read(input: [u8]) -> Wall {
+  // The wall is one that a conversion would have read from the same input.
+  claim if succeeds {
+    (last grid_format.read(input) returned wall and identical(wall, result))
+      or (last list_format.read(input) returned wall and identical(wall, result))
+  }
+
   match format_of(input) {
     :grids => grid_format.read(input)
     :list => list_format.read(input)

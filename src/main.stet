@@ -81,6 +81,32 @@ fn run_conversion(from: Format, file: cli.File?) -> u8 {
 }
 
 fn run_reset(old_file: cli.File?, new_file: cli.File?) -> u8 {
+  // No step is printed unless both files were read with no mistake, and 0 means that all were.
+  claim never uses Stdout except [io.with_stdout, cli.report]
+  claim before io.with_stdout(_) { layout.read.calls.size == 2 and layout.read never failed }
+  claim if result == 0 {
+    io.with_stdout returned _ and step_format.write.calls.size == 1
+  }
+
+  // The writer gets the very plan from OLD's wall to NEW's.
+  claim before reset.plan(from, _) {
+    any read_input(file) returned bytes {
+      identical(file, old_file)
+        and any layout.read(input) returned wall { input == bytes and identical(wall, from) }
+    }
+  }
+
+  claim before reset.plan(_, to) {
+    any read_input(file) returned bytes {
+      identical(file, new_file)
+        and any layout.read(input) returned wall { input == bytes and identical(wall, to) }
+    }
+  }
+
+  claim before step_format.write(written, _) {
+    last reset.plan returned planned and identical(planned, written)
+  }
+
   if old_file is none and new_file is none {
     return cli.report(cli.invalid("climbwall", "only one of OLD and NEW can be -"))
   }
@@ -113,6 +139,15 @@ fn main() -> u8 {
       :list => last cli.read<Command> returned :to_grids(_)
     }
   }
+
+  // A reset gets its two files in the order that they were given, and decides the exit code.
+  claim before run_reset(old_file, new_file) {
+    last cli.read<Command> returned :reset(first, second)
+      and identical(old_file, first.file())
+      and identical(new_file, second.file())
+  }
+
+  claim every run_reset returned code { result == code }
 
   command = cli.read<Command>("climbwall") catch e { return cli.report(e) }
   match command {

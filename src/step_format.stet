@@ -27,5 +27,9 @@ fn routes_part(keyword: Str, routes: Set<Text>) -> Text {
 fn write_step<E>(step: Step, add: fn([u8]) fails E) { add("{step_text(step)}\n") }
 
 pub fn write<E>(steps: [Step], add: fn([u8]) fails E) {
+  // Each step is written once, in order.
+  claim before write_step(step, _) { steps.get(write_step.calls.size) == step }
+  claim if succeeds { write_step.calls.size == steps.size }
+
   for step in steps { write_step(step, add) }
 }
