@@ -149,9 +149,6 @@ fn finish_holds(before: Wall, after: Wall, edit steps: List<Step>) {
 
   holds = after.listed_holds()
   for at, hold in holds {
-    invariant may_do_in_order(before, after, steps)
-    invariant has_panels_of(before, steps, after)
-    invariant are_holes_final(before, after, steps)
     invariant every i in 0..at { is_as_in(before, steps, after, holds[i].name) }
     invariant every i in at..holds.size { is_cleared(before, after, steps, holds[i].name) }
 
