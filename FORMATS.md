@@ -97,7 +97,8 @@ Each step has a line, and they come in four groups, with no blank lines:
 2. `unmount PANEL` for each panel of OLD that NEW lacks or gives other details, in OLD's order.
 3. `mount PANEL at X,Y size COLUMNSxROWS turned DEGREES` for each panel of NEW that OLD lacks or
    gives other details, in NEW's order.
-4. For each hold of NEW, in the order of NEW's list, with its new position and direction on the wall:
+4. For each hold of NEW, in the order of NEW's list, with its new position and direction on the
+   wall:
    - `set HOLD on PANEL at X,Y facing DIRECTION [routes ROUTES]` if it's new or was lifted. This
      gives all of its routes.
    - `turn HOLD on PANEL at X,Y facing DIRECTION` if it stays, but its direction in the sketch

@@ -47,11 +47,12 @@ An accent counts as a visible character, even with no letter before it.
 
 A byte-order mark is ignored at the very start of the input, and so is a CR at the very end.
 
-`reset` reads both files before it looks for mistakes, and reports OLD's before NEW's.
-
 A line that isn't UTF-8, or has an unusual line break, still counts when `reset` tells a file's
 format. As anywhere else, only spaces and tabs separate its words.
 
 A panel that's turned has other details, and is remounted, even if it covers the same bolts.
+
+A file with only panel lines is a list of bare panels to `reset`, even if it was meant as grids whose
+rows are missing.
 
 Planning a reset takes about as long as converting both files.

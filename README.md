@@ -91,6 +91,20 @@ For writing (the same files, `Wall.sections` and src/main.stet):
 - Input with a mistake prints no result, and the exit code isn't 0. A conversion exits with 0 only
   if the wall that it read went to the writer of the format that was asked for, and that finished.
 
+For a reset between any two walls (src/reset.stet, src/step_format.stet and src/main.stet), where
+src/gym.stet defines what each step does:
+- Doing the steps in order on OLD gives exactly NEW's panels and holds, with each hold's bolt,
+  direction and routes.
+- Each step can be done when it's reached. A hold that's stripped, lifted, turned or tagged is where
+  the step says. One that's set isn't up already, and goes on a free bolt of a mounted panel. No
+  panel is mounted twice or over another. One is unmounted with a hold on it only if NEW has a panel
+  of that name and size.
+- A hold that stays is never taken down. One that comes down is lifted if NEW has it, and otherwise
+  stripped.
+- The plan is from OLD's wall to NEW's, each as one of the two formats' readers gives it. No step is
+  printed if either has a mistake. A reset exits with 0 only if that plan went to the writer, which
+  took each step once, in order, and finished.
+
 ## What's only tested
 The proofs stop short of the bytes that are printed, so the whole trip from file to file is only
 tested. So are these parts of it:
@@ -100,6 +114,9 @@ tested. So are these parts of it:
   between cells, and that each line and cell reaches the output.
 - That the mistake that's reported is the first one in the input.
 - The wording of each message, including the earlier line's number, and the exact exit codes.
+- Which format `reset` takes a file to be, and which failure it reports if there are several.
+- The text of each step, that the steps are in the very order that FORMATS.md gives, and that there's
+  no needless `unmount`, `mount`, `turn` or `tag`.
 
 The tests compare both conversions with two separate models. One has full sketches of panels that
 are far apart. The other has crowded walls, where turned panels touch and overlap, holds clash,
@@ -107,5 +124,10 @@ lines come in any order and names aren't all ASCII. The tests also try every cha
 and in a line, put typos and a `#` at every position of the examples, and take a full 1000x1000
 panel, and a wall of 2000 panels, there and back with the built program.
 
+Resets of crowded walls are compared with a model too. Another test follows their printed lines one
+at a time, as a crew would, and checks that each can be done and that they end in NEW. The built
+program resets walls of up to a million holds.
+
 A million holds take about a second and 800 MB. Each panel is checked against all the others, so
-100,000 panels take about 20 seconds.
+100,000 panels take about 20 seconds. A reset between two walls of 100,000 holds takes about 0.4
+seconds, and one between two of a million about 3 seconds and 1.5 GB.
