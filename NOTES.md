@@ -1,7 +1,12 @@
 # Notes
 
 ## Open questions
-None.
+With `reset --route`, what should happen when one of the route's holds goes on a bolt that a hold of
+another route, or of none, still has? The ticket doesn't say, and the route's own steps alone would
+break rule 9. So the `strip` or `lift` of the hold that's in the way counts as work that the route
+needs, and is printed. A lifted one isn't set again, since the route doesn't need that, so its own
+routes are a hold short until their day. The other choices are to refuse, or to set it too, along
+with whatever is in its way.
 
 ## Rules that must always hold
 1. Going there and back leaves every hold on the same bolt, facing the same way.
@@ -12,15 +17,19 @@ None.
 6. No part of a word is ever dropped as a comment. Either the whole word is read, or the input is
    refused at that line.
 7. No panel of more than 1000 columns or 1000 rows is accepted, in either format.
-8. Doing a reset's steps in order on OLD gives exactly NEW: its panels, and each hold's bolt,
+8. Doing a full reset's steps in order on OLD gives exactly NEW: its panels, and each hold's bolt,
    direction and routes.
-9. Each step can be done when it's reached. No hold goes on a taken bolt or is up twice, no panel is
-   mounted over another, and no panel leaves for good with a hold on it.
+9. Each step can be done when it's reached, with or without `--route`. No hold goes on a taken bolt
+   or is up twice, no panel is mounted over another, and no panel leaves for good with a hold on it.
 10. A hold that stays, in the same cell of a panel with the same name and size, is never taken down.
+11. After the steps of `reset --route` are done on OLD, the route has exactly the holds that NEW
+    gives it, on NEW's bolts and facing as NEW has them.
+12. `reset --route` moves no panel. It touches a hold that isn't the route's only to take it off a
+    bolt that one of the route's holds goes on.
 
 ## Other rules
 FORMATS.md defines both text formats, and what counts as a mistake in them. It also says how `reset`
-tells them apart, and gives the steps of a reset and their order.
+tells them apart, and gives the steps of a reset, their order, and which of them `--route` prints.
 
 A hold's name is one physical hold, so two jugs need two names, such as `jug1` and `jug2`.
 
@@ -55,4 +64,8 @@ A panel that's turned has other details, and is remounted, even if it covers the
 A file with only panel lines is a list of bare panels to `reset`, even if it was meant as grids whose
 rows are missing.
 
-Planning a reset takes about as long as converting both files.
+The word after `--route` is the route's name, even if it begins with a dash. One that can't be a
+name, such as `red,blue` or an empty word, is an unknown route. Giving `--route` twice is a wrong
+command line.
+
+Planning a reset, of the whole wall or of one route, takes about as long as converting both files.
