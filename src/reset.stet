@@ -21,6 +21,14 @@ pub type Step =
   | turn(Site, facing: Direction)
   | tag(Site, added: Set<Text>, dropped: Set<Text>)
 
+// Returns none for a step that's about a panel.
+pub fn Step.hold_name(self) -> Str? {
+  match self {
+    :strip(site) | :lift(site) | :set(site, _, _) | :turn(site, _) | :tag(site, _, _) => site.name
+    :unmount(_) | :mount(_, _) => none
+  }
+}
+
 fn site_of(hold: Hold) -> Site {
   Site { name: hold.name, panel_name: hold.panel_name, bolt: hold.bolt }
 }

@@ -1,0 +1,44 @@
+// Picks the work for one route out of a full reset. FORMATS.md says which steps that is.
+import unicode
+import ./reset { Step }
+import ./wall { Wall }
+
+pub type Refusal = unknown_route(Text) | moves_panel(Text)
+
+pub fn Refusal.message(self) -> Text {
+  match self {
+    :unknown_route(name) => "no hold in OLD or NEW has the route '{name}'"
+    :moves_panel(name) => "panel '{name}' is unmounted or mounted, which takes a full reset"
+  }
+}
+
+// Returns the names of the holds that have the route.
+fn holds_on(wall: Wall, route: Str) -> Set<Text> {
+  var names = Set<Text>()
+  for name, hold in wall.holds {
+    if hold.routes.has(route) { names.put(name) }
+  }
+
+  names
+}
+
+fn refuse_panel_work(steps: [Step]) {
+  for step in steps {
+    if step is :unmount(name) | :mount(name, _) { fail Refusal.moves_panel(name) }
+  }
+}
+
+fn needed_steps(steps: [Step], own: Set<Text>) -> List<Step> {
+  steps.filter(step => step.hold_name() is some(name) and own.has(name))
+}
+
+// `route` is the name as it was typed.
+pub fn plan(before: Wall, after: Wall, route: Str) -> List<Step> {
+  name = unicode.nfc(route)
+  own = holds_on(before, name).union(holds_on(after, name))
+  if own.is_empty() { fail Refusal.unknown_route(route) }
+
+  steps = reset.plan(before, after)
+  refuse_panel_work(steps)
+  needed_steps(steps, own)
+}
