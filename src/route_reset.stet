@@ -28,8 +28,28 @@ fn refuse_panel_work(steps: [Step]) {
   }
 }
 
-fn needed_steps(steps: [Step], own: Set<Text>) -> List<Step> {
-  steps.filter(step => step.hold_name() is some(name) and own.has(name))
+// Returns the names of the old wall's holds that are on a bolt where one of `own` is set.
+fn holds_in_the_way(before: Wall, steps: [Step], own: Set<Text>) -> Set<Text> {
+  var names = Set<Text>()
+  for step in steps {
+    :set(site, _, _) = step else continue
+    if own.has(site.name) and before.hold_at(site.bolt) is some(hold) { names.put(hold.name) }
+  }
+
+  names
+}
+
+// `own` has the names of the route's holds.
+fn needed_steps(before: Wall, steps: [Step], own: Set<Text>) -> List<Step> {
+  var in_the_way = holds_in_the_way(before, steps, own), needed = List<Step>()
+  for step in steps {
+    name = step.hold_name() else continue
+    if own.has(name) or (step is :strip(_) | :lift(_) and in_the_way.swap_remove(name)) {
+      needed.push(step)
+    }
+  }
+
+  needed
 }
 
 // `route` is the name as it was typed.
@@ -40,5 +60,5 @@ pub fn plan(before: Wall, after: Wall, route: Str) -> List<Step> {
 
   steps = reset.plan(before, after)
   refuse_panel_work(steps)
-  needed_steps(steps, own)
+  needed_steps(before, steps, own)
 }

@@ -72,6 +72,36 @@ test "it doesn't matter how the route's accent is typed" {
     """
 }
 
+test "a hold that's in the way comes down, and gets no other step" {
+  before = """
+    panel a at 0,0 size 6x1
+    gone:N:blue  own:N:red  moved:N:blue  spare:N  waits:N:blue  .
+    """
+  after = """
+    panel a at 0,0 size 6x1
+    own:N:red  .  new1:E:red  new2:S:red  moved:N:blue  waits:N:blue
+    """
+  expect planned(before, after, "red") == """
+    strip gone on a at 0,0
+    lift own on a at 1,0
+    lift moved on a at 2,0
+    strip spare on a at 3,0
+    set own on a at 0,0 facing N routes red
+    set new1 on a at 2,0 facing E routes red
+    set new2 on a at 3,0 facing S routes red
+    """
+}
+
+test "a bolt is cleared for a hold that leaves the route, but not for another route's" {
+  before = "panel a at 0,0 size 2x1\nx:N:red y:N:blue"
+  expect planned(before, "panel a at 0,0 size 2x1\ny:N:blue x:N:green", "red") == """
+    lift x on a at 0,0
+    lift y on a at 1,0
+    set x on a at 1,0 facing N routes green
+    """
+  expect planned(before, "panel a at 0,0 size 2x1\ny:N:blue .", "red") == "strip x on a at 0,0"
+}
+
 test "a route that doesn't change has no steps" {
   before = "panel a at 0,0 size 3x1\nh1:N:blue h2:E:red .\n"
   expect planned(before, "panel a at 0,0 size 3x1\nh1:N:blue . h3:S:green\n", "blue") == ""
