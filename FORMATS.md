@@ -108,3 +108,18 @@ Each step has a line, and they come in four groups, with no blank lines:
 
 A layout's list is in the order that the converter writes. Routes are written as in a list, and a
 part in brackets is left out if it has none. If there's nothing to do, nothing is printed.
+
+### One route
+`climbwall reset --route NAME OLD NEW` prints only the steps that one route needs, in the same words
+and order as the full plan. NAME is compared as names in a layout are. A hold is the route's if it
+has that route in OLD, in NEW or in both. The steps are:
+
+- Every step of each of the route's holds. So a shared hold's `set` or `tag` may name other routes.
+- The `strip` or `lift` of any other hold that OLD has on a bolt where one of the route's holds is
+  `set`. That hold gets no other step, so if it's lifted, it stays at hand.
+
+If the route has nothing to do, nothing is printed, and the exit code is 0. These are refused, with
+exit code 2 and no output. A mistake in either file comes first, and then they come in this order:
+
+1. No hold in either layout has the route. The message names it.
+2. The full plan unmounts or mounts a panel. The message names the first such panel in that plan.

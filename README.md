@@ -38,15 +38,28 @@ its cell stays up, even if its routes change or its panel is remounted, as `jug1
     tag jug1 on slab at 1,1 add green drop red
     set sloper1 on slab at 1,0 facing S routes green
 
+With `--route NAME`, it prints only the work for one route. That's every step of each hold that has
+the route in OLD or in NEW. If another hold is on a bolt that one of those needs, its `strip` or
+`lift` is printed too, but it isn't set again. Here the corner is left as it is:
+
+    $ sed 's/turned 180/turned 90/' examples/next_week.grids > next.grids
+    $ climbwall reset --route red examples/gym.list next.grids
+    strip crimp1 on slab at 0,0
+    turn jug1 on slab at 1,1 facing NE
+    tag jug1 on slab at 1,1 add green drop red
+
+It refuses a route that no hold has, and a reset that unmounts or mounts any panel. The steps always
+start from OLD, so bring OLD up to date with one day's work before you plan the next.
+
 The first mistake in the input stops the command before it prints any result:
 
     $ (cat examples/gym.list; echo 'hold crimp2 on slab at 1,1 facing S') | climbwall to-grids
     <stdin>:8: hold 'crimp2' claims the bolt at 1,1, which 'jug1' has (line 2)
 
-The exit code is 1 for a mistake in the input, 2 for a wrong command line or a file that can't be
-read, and 3 if the output can't be written. If the reader of a pipe stops early, as `head` does, it
-ends quietly with 141. It never changes a file. `reset` reads both files before it looks for
-mistakes, and reports OLD's first. It exits with 0 whether or not there's work to do.
+The exit code is 1 for a mistake in the input, 2 for a wrong command line, a file that can't be read
+or a refused `--route`, and 3 if the output can't be written. If the reader of a pipe stops early,
+as `head` does, it ends quietly with 141. It never changes a file. `reset` reads both files before
+it looks for mistakes, and reports OLD's first. It exits with 0 whether or not there's work to do.
 
 ## What's proved
 For every panel and turn (src/geometry.stet):

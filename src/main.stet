@@ -7,17 +7,25 @@ import ./layout { Format }
 import ./lines { Mistake }
 import ./list_format
 import ./reset
+import ./route_reset { Refusal }
 import ./step_format
 
 // Converts grids of climbing wall panels to a list of hold placements, and back, and plans resets.
 // With no FILE, or with -, it reads standard input.
 // OLD and NEW may each be grids or a list, and one of them may be -.
+// reset --route NAME prints only the work that one route needs.
 type Command =
-  | to_list(file: cli.FileOrDash?)                   // read grids, and print a placement list
-  | to_grids(file: cli.FileOrDash?)                  // read a placement list, and print grids
-  | reset(old: cli.FileOrDash, new: cli.FileOrDash)  // print the steps that turn OLD into NEW
+  | to_list(file: cli.FileOrDash?)   // read grids, and print a placement list
+  | to_grids(file: cli.FileOrDash?)  // read a placement list, and print grids
+  // print the steps that turn OLD into NEW
+  | reset(old: cli.FileOrDash, new: cli.FileOrDash, ResetOptions)
+
+data ResetOptions {
+  route: cli.AnyText?,  // print only this route's steps, and take down any hold in their way
+}
 
 Command is cli.Cli
+ResetOptions is cli.Cli { route as "--route NAME" }
 
 // The whole input is checked before anything is printed, so a mistake leaves no partial output.
 fn convert(from: Format, input: [u8]) {
@@ -59,6 +67,10 @@ fn report_mistake(file: cli.File?, mistake: Mistake) -> u8 {
   io.report(1, system.unquoted_line("{source}:{mistake.line}: {mistake.message}"))
 }
 
+fn report_refusal(refusal: Refusal) -> u8 {
+  io.report(2, "climbwall: {system.unquoted_line(refusal.message())}")
+}
+
 fn report_unreadable(reason: io.Error) -> u8 { io.report(2, "climbwall: {reason}") }
 
 fn report_lost_output(reason: io.Error) -> u8 {
@@ -80,7 +92,7 @@ fn run_conversion(from: Format, file: cli.File?) -> u8 {
   0
 }
 
-fn run_reset(old_file: cli.File?, new_file: cli.File?) -> u8 {
+fn run_reset(old_file: cli.File?, new_file: cli.File?, route: cli.AnyText?) -> u8 {
   // No step is printed unless both files were read with no mistake, and 0 means that all were.
   claim never uses Stdout except [io.with_stdout, cli.report]
   claim before io.with_stdout(_) { layout.read.calls.size == 2 and layout.read never failed }
@@ -104,7 +116,13 @@ fn run_reset(old_file: cli.File?, new_file: cli.File?) -> u8 {
   }
 
   claim before step_format.write(written, _) {
-    last reset.plan returned planned and identical(planned, written)
+    if route is some(name) {
+      last route_reset.plan(_, _, asked) returned planned
+        and asked == name.text()
+        and identical(planned, written)
+    } else {
+      last reset.plan returned planned and identical(planned, written)
+    }
   }
 
   if old_file is none and new_file is none {
@@ -117,7 +135,12 @@ fn run_reset(old_file: cli.File?, new_file: cli.File?) -> u8 {
   before = layout.read(old_input) catch mistake { return report_mistake(old_file, mistake) }
   after = layout.read(new_input) catch mistake { return report_mistake(new_file, mistake) }
 
-  steps = reset.plan(before, after)
+  steps = if route is some(name) {
+    route_reset.plan(before, after, name.text()) catch refusal { return report_refusal(refusal) }
+  } else {
+    reset.plan(before, after)
+  }
+
   io.with_stdout(add => step_format.write(steps, add)) catch e { return report_lost_output(e) }
   0
 }
@@ -140,19 +163,21 @@ fn main() -> u8 {
     }
   }
 
-  // A reset gets its two files in the order that they were given, and decides the exit code.
-  claim before run_reset(old_file, new_file) {
-    last cli.read<Command> returned :reset(first, second)
+  // A reset gets its route, and its two files in their order, and decides the exit code.
+  claim before run_reset(old_file, new_file, route) {
+    last cli.read<Command> returned :reset(first, second, options)
+      and identical(route, options.route)
       and identical(old_file, first.file())
       and identical(new_file, second.file())
   }
 
   claim every run_reset returned code { result == code }
 
-  command = cli.read<Command>("climbwall") catch e { return cli.report(e) }
+  command = cli.read<Command>("climbwall", reject_repeats: true) catch e { return cli.report(e) }
   match command {
     :to_list(file) => run_conversion(:grids, file?.file())
     :to_grids(file) => run_conversion(:list, file?.file())
-    :reset(old_file, new_file) => run_reset(old_file.file(), new_file.file())
+    :reset(old_file, new_file, options) =>
+      run_reset(old_file.file(), new_file.file(), options.route)
   }
 }

@@ -210,3 +210,72 @@ test "a reset with a missing file or a wrong command line exits with 2, before a
     expect run_command("--help").stdout.contains("reset OLD NEW")
   })
 }
+
+test "a reset with --route prints only that route's work" with scenarios {
+  with_tool(() => {
+    steps = """
+      lift sloper1 on corner at 3,0
+      turn jug1 on slab at 1,1 facing NE
+      tag jug1 on slab at 1,1 add green drop red
+      set sloper1 on slab at 1,0 facing S routes green
+      """
+    work = CommandResult { stdout: "{steps}\n" }
+    next = next_week.replace("turned 180", "turned 90")
+    scenarios.write_file("next.grids", next)
+    expect run_command("reset --route green gym.list -", input: next) == work
+    expect run_command("reset gym.grids next.grids --route=green") == work
+    expect run_command("reset --route red gym.list gym.grids") == CommandResult {}
+    expect run_command(each("--help", "reset --help")).stdout.contains("--route NAME")
+  })
+}
+
+test "a route's name may begin with a dash, or have its accent typed apart" with scenarios {
+  with_tool(() => {
+    scenarios.write_file("old", "panel a at 0,0 size 2x1\nx:N:-up y:N:ros\u{e9}\n")
+    bare = "panel a at 0,0 size 2x1\n"
+    expect run_command("reset --route -up old -", input: bare)
+      == CommandResult { stdout: "strip x on a at 0,0\n" }
+    expect run_command("reset --route rose\u{301} old -", input: bare)
+      == CommandResult { stdout: "strip y on a at 1,0\n" }
+  })
+}
+
+test "a mistake comes before an unknown route, and that before a panel" with scenarios {
+  with_tool(() => {
+    scenarios.write_file("old.grids", "panel a at 0,0 size 2x1\nx:N:red .\n")
+    scenarios.write_file(
+      "new.list",
+      "panel a at 0,0 size 2x1\nhold x on a at 2,0 facing N routes red\n",
+    )
+
+    for files in ["old.grids new.list", "new.list old.grids"] {
+      mistake = run_command("reset --route pink {files}")
+      expect mistake.exit_code == 1 and mistake.stderr.starts_with("new.list:2:")
+      expect mistake == run_command("reset {files}")
+    }
+
+    for route in ["Red", "", "blue,red"] {
+      expect run_command("reset --route '{route}' gym.list -", input: next_week) == CommandResult {
+        exit_code: 2,
+        stderr: "climbwall: no hold in OLD or NEW has the route '{route}'\n",
+      }
+    }
+
+    expect run_command("reset --route red gym.list -", input: next_week) == CommandResult {
+      exit_code: 2,
+      stderr: "climbwall: panel 'corner' is unmounted or mounted, which takes a full reset\n",
+    }
+  })
+}
+
+test "--route takes one name, and only in a reset" with scenarios {
+  with_tool(() => {
+    wrong = each(
+      "reset gym.list gym.list --route",
+      "reset --route gym.list gym.list",
+      "reset --route red --route blue gym.list gym.list",
+      "to-list --route red gym.grids",
+    )
+    expect run_command(wrong) is CommandResult { exit_code: 2, stdout: "", .. }
+  })
+}
