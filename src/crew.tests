@@ -2,7 +2,7 @@
 // how they were planned, and expects each step to be possible when it gets there.
 import ./crowded { Board, Hole, Model, names }
 import ./model { compass }
-import ./reset_model { Week, printed_steps, stays }
+import ./reset_model { Week, printed_route_steps, printed_steps, stays }
 
 // A hold is bolted to its panel, so this doesn't change when the panel is moved or turned.
 data Fixing { panel: Text, size: (Int, Int), cell: (Int, Int), heading: Int, routes: Set<Text> }
@@ -109,4 +109,29 @@ test "each printed step can be done in turn, and they end in NEW" (week: Week) {
 
   expect gym.boards == gym_of(after).boards and gym.holds == gym_of(after).holds
   expect gym.at_hand.is_empty()
+}
+
+fn Gym.holds_on(self, route: Str) -> Map<Text, Fixing> {
+  @holds.filter((_, hold) => hold.routes.has(route))
+}
+
+test "each step for one route can be done in turn, and they end in NEW's route" (week: Week) {
+  (before, after) = week.with_same_panels().walls()
+  start = gym_of(before)
+  goal = gym_of(after)
+  for route in Set.of((before.holds + after.holds).flat_map(hold => hold.routes)) {
+    var gym = copy start
+    for line in printed_route_steps(before, after, route) { gym.follow(line, []) }
+    expect gym.holds_on(names[route]) == goal.holds_on(names[route])
+
+    // The rest of the wall waits, apart from a hold whose bolt another now has.
+    for name, hold in start.holds {
+      if [start, goal].any(wall => wall.holds_on(names[route]).has(name)) { continue }
+      is_replaced = gym.holds.any((other, now) => {
+        other != name and now.panel == hold.panel and now.cell == hold.cell
+      })
+
+      expect gym.holds.get(name) == if is_replaced { none } else { hold }
+    }
+  }
 }

@@ -5,6 +5,7 @@ import ./crowded {
 import ./layout
 import ./model { Heading, UpToThree, compass }
 import ./reset
+import ./route_reset
 import ./step_format
 
 // What becomes of one of OLD's panels, or one of its holds. With none, it's left as it was.
@@ -69,11 +70,28 @@ pub fn Week.walls(self) -> (Model, Model) {
   (before, after)
 }
 
-pub fn printed_steps(before: Model, after: Model) -> List<Text> {
+// Most weeks move a panel, and then no route can be reset by itself.
+pub fn Week.with_same_panels(self) -> Week {
+  var week = Week { ..self, board_changes: [none; 11] }
+  for edit step in week.last_steps {
+    if step is :mount(board) { step = :mount_again(u8(board.name)) }
+  }
+
+  week
+}
+
+fn printed(steps: [reset.Step]) -> List<Text> {
   var output = List<u8>()
-  steps = reset.plan(layout.read(before.input), layout.read(after.input))
   step_format.write(steps, piece => output.extend(piece))
   output.utf8_lossy().lines().map(line => "{line}")
+}
+
+pub fn printed_steps(before: Model, after: Model) -> List<Text> {
+  printed(reset.plan(layout.read(before.input), layout.read(after.input)))
+}
+
+pub fn printed_route_steps(before: Model, after: Model, route: Name) -> List<Text> {
+  printed(route_reset.plan(layout.read(before.input), layout.read(after.input), names[route]))
 }
 
 pub fn stays(hold: Bolted, other: Model) -> Bool {
@@ -137,4 +155,41 @@ test "a reset has the steps that the model gives, in either direction" (week: We
   (before, after) = week.walls()
   expect printed_steps(before, after) == expected_steps(before, after)
   expect printed_steps(after, before) == expected_steps(after, before)
+}
+
+fn expect_route_steps(before: Model, after: Model, route: Name) {
+  own = (before.holds + after.holds).filter(hold => hold.routes.has(route)).map(hold => hold.name)
+  if own.is_empty() {
+    expect printed_route_steps(before, after, route) fails :unknown_route(name)
+      and name == names[route]
+    return
+  }
+
+  if (boards_only_in(before, after) + boards_only_in(after, before)).first() is some(board) {
+    expect printed_route_steps(before, after, route) fails :moves_panel(name)
+      and name == names[board.name]
+    return
+  }
+
+  in_the_way = before.holds.filter(hold => {
+    after.holds.any(next => {
+      own.has(next.name) and next.name != hold.name and next.hole == hold.hole
+    })
+  })
+
+  expected = expected_steps(before, after).filter(line => {
+    own.any(name => line.split(' ').get(1) == names[name])
+      or in_the_way.any(hold => line == "strip {site(hold)}" or line == "lift {site(hold)}")
+  })
+
+  expect printed_route_steps(before, after, route) == expected
+}
+
+test "each route gets the steps or the refusal that the model gives" (week: Week) {
+  for (before, after) in [week.walls(), week.with_same_panels().walls()] {
+    for route in 0..names.size {
+      expect_route_steps(before, after, route)
+      expect_route_steps(after, before, route)
+    }
+  }
 }
