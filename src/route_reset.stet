@@ -12,10 +12,14 @@ pub fn Refusal.message(self) -> Text {
   }
 }
 
-// Returns the names of the holds that have the route.
-fn holds_on(wall: Wall, route: Str) -> Set<Text> {
+// Returns the names of the holds that have the route in either wall.
+fn holds_on(before: Wall, after: Wall, route: Str) -> Set<Text> {
   var names = Set<Text>()
-  for name, hold in wall.holds {
+  for name, hold in before.holds {
+    if hold.routes.has(route) { names.put(name) }
+  }
+
+  for name, hold in after.holds {
     if hold.routes.has(route) { names.put(name) }
   }
 
@@ -40,9 +44,9 @@ fn holds_in_the_way(before: Wall, steps: [Step], own: Set<Text>) -> Set<Text> {
 }
 
 // `own` has the names of the route's holds.
-fn needed_steps(before: Wall, steps: [Step], own: Set<Text>) -> List<Step> {
+fn needed_steps(before: Wall, take steps: List<Step>, own: Set<Text>) -> List<Step> {
   var in_the_way = holds_in_the_way(before, steps, own), needed = List<Step>()
-  for step in steps {
+  for step in take steps {
     name = step.hold_name() else continue
     if own.has(name) or (step is :strip(_) | :lift(_) and in_the_way.swap_remove(name)) {
       needed.push(step)
@@ -54,8 +58,7 @@ fn needed_steps(before: Wall, steps: [Step], own: Set<Text>) -> List<Step> {
 
 // `route` is the name as it was typed.
 pub fn plan(before: Wall, after: Wall, route: Str) -> List<Step> {
-  name = unicode.nfc(route)
-  own = holds_on(before, name).union(holds_on(after, name))
+  own = holds_on(before, after, unicode.nfc(route))
   if own.is_empty() { fail Refusal.unknown_route(route) }
 
   steps = reset.plan(before, after)
