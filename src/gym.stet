@@ -137,3 +137,23 @@ pub spec fn ends_in(start: Wall, steps: [Step], goal: Wall) -> Bool {
     }
   }
 }
+
+// Says that the steps leave the route with just `goal`'s holds, on its bolts and facing its way.
+pub spec fn ends_with_route(start: Wall, steps: [Step], goal: Wall, route: Text) -> Bool {
+  every name: Text {
+    if goal.holds.get(name) is some(hold) and hold.routes.has(route) {
+      is_on_route_after(start, steps, name, route)
+        and sighting_after(start, steps, name)
+          == Sighting { panel_name: hold.panel_name, bolt: hold.bolt, facing: hold.facing }
+    } else {
+      not is_on_route_after(start, steps, name, route)
+    }
+  }
+}
+
+// Says that the steps leave the hold bolted on as it was, and on the same routes.
+pub spec fn is_untouched(start: Wall, steps: [Step], name: Text) -> Bool {
+  fixing_after(start, steps, name) == fixing_in(start, name) and every route: Text {
+    is_on_route_after(start, steps, name, route) == start.is_on_route(name, route)
+  }
+}

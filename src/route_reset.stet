@@ -1,5 +1,10 @@
 // Picks the work for one route out of a full reset. FORMATS.md says which steps that is.
+part route_reset_proof
+
 import unicode
+import ./gym {
+  fixing_after, fixing_in, has_panels_of, is_on_route_after, is_untouched, may_do, may_do_in_order,
+}
 import ./reset { Step }
 import ./wall { Wall }
 
@@ -12,21 +17,49 @@ pub fn Refusal.message(self) -> Text {
   }
 }
 
+spec fn is_own(before: Wall, after: Wall, route: Text, name: Text) -> Bool {
+  before.is_on_route(name, route) or after.is_on_route(name, route)
+}
+
 // Returns the names of the holds that have the route in either wall.
-fn holds_on(before: Wall, after: Wall, route: Str) -> Set<Text> {
+fn holds_on(before: Wall, after: Wall, route: Text) -> Set<Text> {
+  claim every name: Text { result.has(name) == is_own(before, after, route, name) }
+
   var names = Set<Text>()
   for name, hold in before.holds {
+    invariant every other: Text {
+      names.has(other) == (before.is_on_route(other, route) and not _rest.has(other))
+    }
+
     if hold.routes.has(route) { names.put(name) }
   }
 
   for name, hold in after.holds {
+    invariant every other: Text {
+      names.has(other)
+        == (before.is_on_route(other, route)
+          or (after.is_on_route(other, route) and not _rest.has(other)))
+    }
+
     if hold.routes.has(route) { names.put(name) }
   }
 
   names
 }
 
+spec fn is_panel_work(step: Step) -> Bool { step is :unmount(_) | :mount(_, _) }
+
+spec fn is_first_panel(steps: [Step], name: Text) -> Bool {
+  steps.first_where(step => is_panel_work(step)) is some(:unmount(first) | :mount(first, _))
+    and first == name
+}
+
 fn refuse_panel_work(steps: [Step]) {
+  claim succeeds == every step in steps { not is_panel_work(step) }
+  claim if fails refusal {
+    refusal is :moves_panel(name) and is_first_panel(steps, name)
+  }
+
   for step in steps {
     if step is :unmount(name) | :mount(name, _) { fail Refusal.moves_panel(name) }
   }
@@ -34,6 +67,8 @@ fn refuse_panel_work(steps: [Step]) {
 
 // Returns the names of the old wall's holds that are on a bolt where one of `own` is set.
 fn holds_in_the_way(before: Wall, steps: [Step], own: Set<Text>) -> Set<Text> {
+  claim every name: Text { result.has(name) == is_in_the_way(before, steps, own, name) }
+
   var names = Set<Text>()
   for step in steps {
     :set(site, _, _) = step else continue
@@ -43,10 +78,44 @@ fn holds_in_the_way(before: Wall, steps: [Step], own: Set<Text>) -> Set<Text> {
   names
 }
 
-// `own` has the names of the route's holds.
-fn needed_steps(before: Wall, take steps: List<Step>, own: Set<Text>) -> List<Step> {
+// Says that one of the steps sets a hold on the bolt that this one had.
+spec fn is_replaced(before: Wall, steps: [Step], name: Text) -> Bool {
+  before.holds.get(name) is some(hold)
+    and any step in steps { step is :set(site, _, _) and site.bolt == hold.bolt }
+}
+
+spec fn steps_of(holds: Set<Text>, steps: [Step]) -> [Step] {
+  steps.filter(step => step.hold_name() is some(name) and holds.has(name))
+}
+
+// `own` has the names of the route's holds. `after` is only for the claims.
+fn needed_steps(before: Wall, after: Wall, take steps: List<Step>, own: Set<Text>) -> List<Step> {
+  proved require may_do_in_order(before, after, steps)
+  proved require every step in steps { not is_panel_work(step) }
+  claim may_do_in_order(before, after, result) and has_panels_of(before, result, before)
+  claim has_panels_of(before, old steps, before)
+  claim steps_of(own, result) == steps_of(own, old steps)
+  claim every name: Text {
+    if own.has(name) {
+      is_alike(before, old steps, result, name)
+    } else {
+      is_untouched(before, result, name)
+        or (is_down(before, result, name) and is_replaced(before, result, name))
+    }
+  }
+
   var in_the_way = holds_in_the_way(before, steps, own), needed = List<Step>()
-  for step in take steps {
+  spec all = steps
+  proof each_may_be_done(before, after, all)
+  for at, step in take steps {
+    invariant may_do_in_order(before, after, needed)
+    invariant keeps_up(before, all, own, all[..at], needed, in_the_way)
+    invariant steps_of(own, needed) == steps_of(own, all[..at])
+    invariant every i in 0..at {
+      if all[i] is :set(site, _, _) and own.has(site.name) { needed.has(all[i]) }
+    }
+
+    proof one_step(before, after, all, own, at, needed, in_the_way)
     name = step.hold_name() else continue
     if own.has(name) or (step is :strip(_) | :lift(_) and in_the_way.swap_remove(name)) {
       needed.push(step)
@@ -58,10 +127,47 @@ fn needed_steps(before: Wall, take steps: List<Step>, own: Set<Text>) -> List<St
 
 // `route` is the name as it was typed.
 pub fn plan(before: Wall, after: Wall, route: Str) -> List<Step> {
+  spec wanted = unicode.nfc(route)
+  spec full = reset.plan(before, after)
+
+  // The steps give the route just what the new wall does.
+  claim if succeeds { gym.ends_with_route(before, result, after, wanted) }
+
+  // Each can be done when it's reached, and none takes down a hold that stays.
+  claim if succeeds { may_do_in_order(before, after, result) }
+
+  // The rest of the wall waits, apart from a hold that comes off a bolt where another is set.
+  claim if succeeds {
+    has_panels_of(before, result, before) and every name: Text {
+      is_own(before, after, wanted, name)
+        or is_untouched(before, result, name)
+        or (is_down(before, result, name) and is_replaced(before, result, name))
+    }
+  }
+
+  // The route's holds get the very steps that the full plan gives them, in the same order.
+  claim if succeeds {
+    steps_of(holds_on(before, after, wanted), result)
+      == steps_of(holds_on(before, after, wanted), full)
+  }
+
+  // An unknown route is refused, and otherwise only a plan that has work on a panel.
+  claim if any name: Text { is_own(before, after, wanted, name) } {
+    if any step in full { is_panel_work(step) } {
+      fails :moves_panel(name) and is_first_panel(full, name)
+    } else {
+      succeeds
+    }
+  } else {
+    fails :unknown_route(name) and name == route
+  }
+
   own = holds_on(before, after, unicode.nfc(route))
   if own.is_empty() { fail Refusal.unknown_route(route) }
 
   steps = reset.plan(before, after)
   refuse_panel_work(steps)
-  needed_steps(before, steps, own)
+  needed = needed_steps(before, after, steps, own)
+  proof the_route_is_finished(before, after, wanted, full, needed)
+  needed
 }
