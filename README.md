@@ -104,8 +104,8 @@ For writing (the same files, `Wall.sections` and src/main.stet):
 - Input with a mistake prints no result, and the exit code isn't 0. A conversion exits with 0 only
   if the wall that it read went to the writer of the format that was asked for, and that finished.
 
-For a reset between any two walls (src/reset.stet, src/step_format.stet and src/main.stet), where
-src/gym.stet defines what each step does:
+For a full reset between any two walls (src/reset.stet, src/step_format.stet and src/main.stet),
+where src/gym.stet defines what each step does:
 - Doing the steps in order on OLD gives exactly NEW's panels and holds, with each hold's bolt,
   direction and routes.
 - Each step can be done when it's reached. A hold that's stripped, lifted, turned or tagged is where
@@ -117,6 +117,18 @@ src/gym.stet defines what each step does:
 - The plan is from OLD's wall to NEW's, each as one of the two formats' readers gives it. No step is
   printed if either has a mistake. A reset exits with 0 only if that plan went to the writer, which
   took each step once, in order, and finished.
+
+For a reset of one route (src/route_reset.stet and src/main.stet):
+- Doing the steps in order on OLD leaves the route with exactly the holds that NEW gives it, on
+  NEW's bolts and facing as NEW has them.
+- Each step can be done when it's reached, as above, and a hold that stays is never taken down.
+- The route's holds get just the steps that the full plan gives them, in the same order.
+- The panels end as they were. So does every other hold, unless one of the steps sets a hold on its
+  bolt, and then it ends off the wall.
+- It's refused as unknown exactly when no hold in either wall has the route. Otherwise it's refused
+  exactly when the full plan unmounts or mounts a panel, and the refusal has the first such panel.
+- No step is printed after a mistake or a refusal. It exits with 0 only if the plan for the route
+  that was asked for went to the writer, and that finished.
 
 ## What's only tested
 The proofs stop short of the bytes that are printed, so the whole trip from file to file is only
@@ -130,6 +142,7 @@ tested. So are these parts of it:
 - Which format `reset` takes a file to be, and which failure it reports if there are several.
 - The text of each step, that the steps are in the very order that FORMATS.md gives, and that there's
   no needless `unmount`, `mount`, `turn` or `tag`.
+- That with `--route`, a hold that's in the way gets just one step, and the other holds get none.
 
 The tests compare both conversions with two separate models. One has full sketches of panels that
 are far apart. The other has crowded walls, where turned panels touch and overlap, holds clash,
@@ -138,9 +151,11 @@ and in a line, put typos and a `#` at every position of the examples, and take a
 panel, and a wall of 2000 panels, there and back with the built program.
 
 Resets of crowded walls are compared with a model too. Another test follows their printed lines one
-at a time, as a crew would, and checks that each can be done and that they end in NEW. The built
-program resets walls of up to a million holds.
+at a time, as a crew would, and checks that each can be done and that they end in NEW. Both are
+also done for each route by itself. The built program resets walls, and single routes, of up to a
+million holds.
 
 A million holds take about a second and 800 MB. Each panel is checked against all the others, so
 100,000 panels take about 20 seconds. A reset between two walls of 100,000 holds takes about 0.4
-seconds, and one between two of a million about 3 seconds and 1.5 GB.
+seconds, and one between two of a million about 3 seconds and 1.5 GB. One route takes as
+long, or up to 40% longer if every hold is on it.
