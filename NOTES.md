@@ -61,8 +61,8 @@ format. As anywhere else, only spaces and tabs separate its words.
 
 A panel that's turned has other details, and is remounted, even if it covers the same bolts.
 
-A file with only panel lines is a list of bare panels to `reset`, even if it was meant as grids whose
-rows are missing.
+A file with only panel lines is a list of bare panels to `reset`, even if it was meant as grids
+whose rows are missing.
 
 The word after `--route` is the route's name, even if it begins with a dash. One that can't be a
 name, such as `red,blue` or an empty word, is an unknown route. Giving `--route` twice is a wrong

@@ -130,19 +130,17 @@ For a reset of one route (src/route_reset.stet and src/main.stet):
 - No step is printed after a mistake or a refusal. It exits with 0 only if the plan for the route
   that was asked for went to the writer, and that finished.
 
-## What's only tested
-The proofs stop short of the bytes that are printed, so the whole trip from file to file is only
-tested. So are these parts of it:
-- Which characters a name may have, and that unusual line breaks are refused.
-- That well-formed text is accepted. The proofs about reading mostly say what happens if it is.
-- The text that's written for a panel line, a hold line's keywords and a list of routes, the padding
-  between cells, and that each line and cell reaches the output.
-- That the mistake that's reported is the first one in the input.
-- The wording of each message, including the earlier line's number, and the exact exit codes.
-- Which format `reset` takes a file to be, and which failure it reports if there are several.
-- The text of each step, that the steps are in the very order that FORMATS.md gives, and that there's
-  no needless `unmount`, `mount`, `turn` or `tag`.
-- That with `--route`, a hold that's in the way gets just one step, and the other holds get none.
+## What's only tested The proofs stop short of the bytes that are printed, so the whole trip from
+file to file is only tested. So are these parts of it: - Which characters a name may have, and that
+unusual line breaks are refused. - That well-formed text is accepted. The proofs about reading
+mostly say what happens if it is. - The text that's written for a panel line, a hold line's keywords
+and a list of routes, the padding   between cells, and that each line and cell reaches the output. -
+That the mistake that's reported is the first one in the input. - The wording of each message,
+including the earlier line's number, and the exact exit codes. - Which format `reset` takes a file
+to be, and which failure it reports if there are several. - The text of each step, that the steps
+are in the very order that FORMATS.md gives, and that there's   no needless `unmount`, `mount`,
+`turn` or `tag`. - That with `--route`, a hold that's in the way gets just one step, and the other
+holds get none.
 
 The tests compare both conversions with two separate models. One has full sketches of panels that
 are far apart. The other has crowded walls, where turned panels touch and overlap, holds clash,
