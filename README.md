@@ -93,7 +93,7 @@ For reading (src/lines.stet, src/syntax.stet, src/grid_format.stet and src/list_
   added. A clash is never passed over.
 
 For writing (the same files, `Wall.sections` and src/main.stet):
-- Each panel gets one section, in the order of their first lines. It has each of that panel's holds
+- Panels are written once each, in the order that they were first given. Each has all of its holds
   exactly once, and no other. A list has them from the top down, and then from left to right.
 - A grid's cells are written once each, in order. A cell shows the hold on its bolt, with the
   direction that the panel's turn takes to the hold's, or a dot if there's no hold.
@@ -114,8 +114,8 @@ where src/gym.stet defines what each step does:
   of that name and size.
 - A hold that stays is never taken down. One that comes down is lifted if NEW has it, and otherwise
   stripped.
-- The plan is from OLD's wall to NEW's, each as one of the two formats' readers gives it. No step is
-  printed if either has a mistake. A reset exits with 0 only if that plan went to the writer, which
+- The plan goes from OLD to NEW, each read as grids or as a list. No step is printed if either has a
+  mistake. Once a reset has started, it exits with 0 only if that plan went to the writer, which
   took each step once, in order, and finished.
 
 For a reset of one route (src/route_reset.stet and src/main.stet):
@@ -123,24 +123,31 @@ For a reset of one route (src/route_reset.stet and src/main.stet):
   NEW's bolts and facing as NEW has them.
 - Each step can be done when it's reached, as above, and a hold that stays is never taken down.
 - The route's holds get just the steps that the full plan gives them, in the same order.
-- The panels end as they were. So does every other hold, unless one of the steps sets a hold on its
-  bolt, and then it ends off the wall.
-- It's refused as unknown exactly when no hold in either wall has the route. Otherwise it's refused
+- The panels end as they were. So does each hold that isn't the route's, unless another hold is set
+  on its bolt. Then it's left off the wall.
+- A route is refused as unknown exactly when no hold in either wall has it. Otherwise it's refused
   exactly when the full plan unmounts or mounts a panel, and the refusal has the first such panel.
-- No step is printed after a mistake or a refusal. It exits with 0 only if the plan for the route
-  that was asked for went to the writer, and that finished.
+- No step is printed after a mistake or a refusal. Once the reset has started, it exits with 0 only
+  if the plan for the route that was asked for went to the writer, and the writer finished.
 
-## What's only tested The proofs stop short of the bytes that are printed, so the whole trip from
-file to file is only tested. So are these parts of it: - Which characters a name may have, and that
-unusual line breaks are refused. - That well-formed text is accepted. The proofs about reading
-mostly say what happens if it is. - The text that's written for a panel line, a hold line's keywords
-and a list of routes, the padding   between cells, and that each line and cell reaches the output. -
-That the mistake that's reported is the first one in the input. - The wording of each message,
-including the earlier line's number, and the exact exit codes. - Which format `reset` takes a file
-to be, and which failure it reports if there are several. - The text of each step, that the steps
-are in the very order that FORMATS.md gives, and that there's   no needless `unmount`, `mount`,
-`turn` or `tag`. - That with `--route`, a hold that's in the way gets just one step, and the other
-holds get none.
+## What's only tested
+The proofs stop short of the bytes that are printed, so the whole trip from file to file is only
+tested. So are these parts of it:
+- That a command reads the files that you name, and that `reset` starts a reset at all.
+- Which characters a name may have, and that unusual line breaks are refused.
+- That well-formed text is accepted. The proofs about reading mostly say what happens if it is.
+- That a line or a cell with something left over is refused, so that `routes red blue` or
+  `jug:N:red:blue` can't quietly lose `blue`.
+- The text that's written for a panel line, a hold line's keywords and a list of routes, the padding
+  between cells, and that each line and cell reaches the output.
+- That the mistake that's reported is the first one in the input.
+- The wording of each message, including the file's name and the earlier line's number, and the
+  exact exit codes.
+- Which format `reset` takes a file to be, and which failure it reports if there are several.
+- The text of each step, that the steps are in the very order that FORMATS.md gives, and that
+  there's no needless `unmount`, `mount`, `turn` or `tag`.
+- That with `--route`, a hold that isn't the route's gets just one step if it's in the way, and
+  otherwise none.
 
 The tests compare both conversions with two separate models. One has full sketches of panels that
 are far apart. The other has crowded walls, where turned panels touch and overlap, holds clash,
