@@ -279,3 +279,26 @@ test "--route takes one name, and only in a reset" with scenarios {
     expect run_command(wrong) is CommandResult { exit_code: 2, stdout: "", .. }
   })
 }
+
+// Resets one route of a wall that's a single row of three bolts.
+fn reset_row(route: Str, before: Str, after: Str) -> CommandResult {
+  scenarios.write_file("old.grids", "panel a at 0,0 size 3x1\n{before}\n")
+  scenarios.write_file("new.grids", "panel a at 0,0 size 3x1\n{after}\n")
+  run_command("reset --route {route} old.grids new.grids")
+}
+
+test "a route that loses a hold to another route's day is named" with scenarios {
+  with_tool(() => {
+    expect reset_row("red", "j:N:red k:N:blue m:N:blue", ". j:N:red m:N:blue") == CommandResult {
+      stdout: "lift j on a at 0,0\nstrip k on a at 1,0\nset j on a at 1,0 facing N routes red\n",
+      stderr: "warning: taking down k affects blue\n",
+    }
+
+    expect run_command("reset old.grids new.grids").stderr == ""
+    expect reset_row("red", "j:N:red,green,6a+ k:N:red m:N:green", ". k:E:red m:N:green")
+      == CommandResult {
+        stdout: "strip j on a at 0,0\nturn k on a at 1,0 facing E\n",
+        stderr: "warning: taking down j affects 6a+,green\n",
+      }
+  })
+}
