@@ -1,6 +1,8 @@
 // A crew follows a reset's printed lines, one at a time, on a model of the wall. It doesn't know
 // how they were planned, and expects each step to be possible when it gets there.
+import server/scenarios { CommandResult, run_command }
 import ./crowded { Board, Hole, Model, names }
+import ./main { with_tool }
 import ./model { compass }
 import ./reset_model { Week, printed_route_steps, printed_steps, stays }
 
@@ -134,4 +136,55 @@ test "each step for one route can be done in turn, and they end in NEW's route" 
       expect gym.holds.get(name) == if is_replaced { none } else { hold }
     }
   }
+}
+
+// Writes the wall as a list. The comment keeps a bare wall from being an empty file.
+fn Gym.layout(self) -> Text {
+  hold_lines = @holds.map((name, hold) => {
+    board = @boards[hold.panel]
+    hole = board.holes().first_where(hole => (hole.column, hole.row) == hold.cell)
+      else panic("the hold is on its panel")
+    facing = compass[(hold.heading + 2 * board.turns) % 8]
+    routes = if hold.routes.is_empty() { "" } else { " routes {hold.routes.keys().join(",")}" }
+    "hold {name} on {hold.panel} at {hole.x},{hole.y} facing {facing}{routes}\n"
+  })
+
+  "# a wall\n" + @boards.map((_, board) => board.header()).join("") + hold_lines.join("")
+}
+
+// Asks the real command for one route's work.
+fn Gym.ask_for(self, route: Str, goal: Gym) -> CommandResult {
+  scenarios.write_file("old", @layout())
+  answer = run_command("reset --route {route} old -", input: goal.layout())
+  expect answer.exit_code == 0
+  answer
+}
+
+fn routes_of(walls: [Gym]) -> Set<Text> {
+  Set.of(walls.flat_map(wall => wall.holds.values().flat_map(hold => hold.routes.keys())))
+}
+
+test "the crew is told of each other route that it takes a hold from" (week: Week) with scenarios {
+  (before, after) = week.with_same_panels().walls()
+  start = gym_of(before)
+  goal = gym_of(after)
+  with_tool(
+    () => for route in routes_of([start, goal]) {
+      answer = start.ask_for(route, goal)
+      var gym = copy start, spoiled = Set<(Text, Text)>(), told = Set<(Text, Text)>()
+      for line in answer.stdout.lines() {
+        gym.follow(line, [])
+        for name, hold in start.holds.filter((name, _) => not gym.holds.has(name)) {
+          for other in hold.routes.filter(other => other != route) { spoiled.put((name, other)) }
+        }
+      }
+
+      for line in answer.stderr.lines() {
+        [_, "taking", "down", name, "affects", routes] = line.split(' ').list() else continue
+        for other in routes.split(',') { told.put((name, other)) }
+      }
+
+      expect told == spoiled
+    }
+  )
 }

@@ -5,7 +5,7 @@ const grids: Str = embed "../examples/gym.grids"
 const list: Str = embed "../examples/gym.list"
 const next_week: Str = embed "../examples/next_week.grids"
 
-fn with_tool(scene: fn()) {
+pub fn with_tool(scene: fn()) {
   scenarios.run(main, autostart: false, files: [("gym.grids", grids), ("gym.list", list)], scene)
 }
 
