@@ -123,3 +123,13 @@ exit code 2 and no output. A mistake in either file comes first, and then they c
 
 1. No hold in either layout has the route. The message names it.
 2. The full plan unmounts or mounts a panel. The message names the first such panel in that plan.
+
+### Warnings
+With `--route NAME`, these lines go to standard error, before any step is printed. They don't change
+the steps or the exit code. A full reset, a refusal or a mistake gives no warning.
+
+- `warning: taking down HOLD affects ROUTES` for each printed `strip` or `lift` of a hold that has
+  routes other than NAME in OLD. ROUTES are those others, written as in a list. A shared hold counts
+  too, and so does one that's set again.
+
+Warnings follow the order of the steps.

@@ -1,13 +1,5 @@
 # Notes
 
-## Open questions
-With `reset --route`, what should happen when one of the route's holds goes on a bolt that a hold of
-another route, or of none, still has? The ticket doesn't say, and the route's own steps alone would
-break rule 9. So the `strip` or `lift` of the hold that's in the way counts as work that the route
-needs, and is printed. A lifted one isn't set again, since the route doesn't need that, so its own
-routes are a hold short until their day. The other choices are to refuse, or to set it too, along
-with whatever is in its way.
-
 ## Rules that must always hold
 1. Going there and back leaves every hold on the same bolt, facing the same way.
 2. Turning a panel turns the positions and the directions of its holds together.
@@ -26,10 +18,12 @@ with whatever is in its way.
     gives it, on NEW's bolts and facing as NEW has them.
 12. `reset --route` moves no panel. It touches a hold that isn't the route's only to take it off a
     bolt that one of the route's holds goes on.
+13. `reset --route` never takes down a hold that another route has in OLD without naming that route.
 
 ## Other rules
 FORMATS.md defines both text formats, and what counts as a mistake in them. It also says how `reset`
-tells them apart, and gives the steps of a reset, their order, and which of them `--route` prints.
+tells them apart, and gives the steps of a reset, their order, which of them `--route` prints, and
+its warnings.
 
 A hold's name is one physical hold, so two jugs need two names, such as `jug1` and `jug2`.
 
@@ -67,5 +61,8 @@ whose rows are missing.
 The word after `--route` is the route's name, even if it begins with a dash. One that can't be a
 name, such as `red,blue` or an empty word, is an unknown route. Giving `--route` twice is a wrong
 command line.
+
+If standard error can't be written, the warnings are lost, and the steps and the exit code are the
+same. If standard output can't be written, the warnings have already been given.
 
 Planning a reset, of the whole wall or of one route, takes about as long as converting both files.

@@ -9,6 +9,7 @@ import ./list_format
 import ./reset
 import ./route_reset { Refusal }
 import ./step_format
+import ./warnings { Warning }
 
 // Converts grids of climbing wall panels to a list of hold placements, and back, and plans resets.
 // With no FILE, or with -, it reads standard input.
@@ -77,6 +78,12 @@ fn report_lost_output(reason: io.Error) -> u8 {
   io.report(3, "climbwall: the output is incomplete: {reason}")
 }
 
+// One write does for them all, since there may be a million.
+fn warn(found: [Warning]) {
+  if found.is_empty() { return }
+  io.print_error(found.map(warning => "warning: {warning.message()}").join("\n"))
+}
+
 // Reads standard input if there's no file.
 fn read_input(file: cli.File?) -> List<u8> { io.reader_or_stdin(file?.path()).read_all() }
 
@@ -141,6 +148,8 @@ fn run_reset(old_file: cli.File?, new_file: cli.File?, route: cli.AnyText?) -> u
     reset.plan(before, after)
   }
 
+  // Warnings go first, since a reader that stops early would end the program before them.
+  if route is some(name) { warn(warnings.find(before, name.text(), steps)) }
   io.with_stdout(add => step_format.write(steps, add)) catch e { return report_lost_output(e) }
   0
 }

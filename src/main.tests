@@ -302,3 +302,21 @@ test "a route that loses a hold to another route's day is named" with scenarios 
       }
   })
 }
+
+test "the route's own name isn't warned of, however its accent is typed" with scenarios {
+  with_tool(() => {
+    expect reset_row("rose\u{301}", "j:N:ros\u{e9} k:N:blue,ros\u{e9} .", ". . .")
+      == CommandResult {
+        stdout: "strip j on a at 0,0\nstrip k on a at 1,0\n",
+        stderr: "warning: taking down k affects blue\n",
+      }
+  })
+}
+
+test "a long warning isn't cut short" with scenarios {
+  with_tool(() => {
+    others = List.filled_by(1000, number => "r{number.zero_pad(3)}").join(",")
+    expect reset_row("red", "j:N:red,{others} . .", ". . .").stderr
+      == "warning: taking down j affects {others}\n"
+  })
+}

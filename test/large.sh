@@ -27,10 +27,10 @@ round_trip() {
   tr -s ' ' < back | cmp - grids
 }
 
-# Resets the wall of the last round trip to the edited grids, and counts the steps of each kind.
-# A third argument is the one route to reset.
+# Resets the wall of the last round trip to the edited grids, and counts the warnings and the steps
+# of each kind. A third argument is the one route to reset.
 expect_reset() {
-  sed "$1" grids | "$PROGRAM" reset ${3:+--route "$3"} list - > steps
+  sed "$1" grids | "$PROGRAM" reset ${3:+--route "$3"} list - > steps 2>&1
   counts=$(cut -d ' ' -f 1 steps | sort | uniq -c | awk '{ printf "%s%s %s", gap, $1, $2; gap = " " }')
   [ "$counts" = "$2" ] || { echo "after $1, expected '$2', but got '$counts'"; exit 1; }
 }
@@ -41,12 +41,12 @@ expect_reset 's/,0 size/,5 size/; s/blue/green/g' '2000 mount 200000 tag 2000 un
 expect_reset 's/^panel p/panel q/' '200000 lift 2000 mount 200000 set 2000 unmount'
 round_trip 2 300
 expect_reset 's/h/g/g' '180000 set 180000 strip'
-expect_reset 's/h/g/g' '3600 set 3600 strip' r7
+expect_reset 's/h/g/g' '3600 set 3600 strip 3600 warning:' r7
 round_trip 1 1000
 expect_reset 's/turned 0/turned 90/; s/:N:/:S:/g' '1 mount 125000 turn 1 unmount'
 
 # Every hold is in the way of the new route.
-expect_reset 's/h/g/g; s/blue/green/g' '1000000 set 1000000 strip' green
+expect_reset 's/h/g/g; s/blue/green/g' '1000000 set 1000000 strip 1000000 warning:' green
 
 # A mistyped size prints nothing. `head` keeps the disk safe if that ever changes.
 echo 'panel a at 0,0 size 8x1200000000000' > mistyped

@@ -43,3 +43,11 @@ if [ -e /dev/full ]; then
   expect_exit 3 sh -c '"$PROGRAM" reset grids turned > /dev/full'
   expect_text err 'the output is incomplete'
 fi
+
+# A reader that stops early doesn't cost the crew a warning, even one about the last step.
+awk 'BEGIN {
+  print "panel a at 0,0 size 1x1000"
+  for (n = 1; n <= 1000; n++) printf "h%0500d:N:red%s\n", n, n == 1000 ? ",blue" : ""
+}' > tall
+echo 'panel a at 0,0 size 1x1000' | "$PROGRAM" reset --route red tall - 2> err | head -n 1 > out
+expect_text err '1000 affects blue'
