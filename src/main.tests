@@ -320,3 +320,21 @@ test "a long warning isn't cut short" with scenarios {
       == "warning: taking down j affects {others}\n"
   })
 }
+
+test "a lifted hold that no route's day will set again is named" with scenarios {
+  with_tool(() => {
+    steps = "lift j on a at 0,0\nlift spare on a at 1,0\nset j on a at 1,0 facing N routes red\n"
+    left_down = "warning: only a full reset sets spare again\n"
+    expect reset_row("red", "j:N:red spare:N .", ". j:N:red spare:N")
+      == CommandResult { stdout: steps, stderr: left_down }
+    expect run_command("reset old.grids new.grids").stderr == ""
+    expect reset_row("red", "j:N:red spare:N:blue .", ". j:N:red spare:N") == CommandResult {
+      stdout: steps,
+      stderr: "warning: taking down spare affects blue\n{left_down}",
+    }
+
+    // Blue's day sets this one.
+    expect reset_row("red", "j:N:red spare:N .", ". j:N:red spare:N:blue")
+      == CommandResult { stdout: steps }
+  })
+}
