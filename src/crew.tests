@@ -188,3 +188,24 @@ test "the crew is told of each other route that it takes a hold from" (week: Wee
     }
   )
 }
+
+test "after a day for each route, the holds still at hand are those that were warned of" (
+  week: Week,
+) with scenarios {
+  (before, after) = week.with_same_panels().walls()
+  goal = gym_of(after)
+  with_tool(() => {
+    var gym = gym_of(before), told = Set<Text>()
+    for route in routes_of([gym, goal]) {
+      // Earlier days may have taken all of this route down.
+      if not routes_of([gym, goal]).has(route) { continue }
+      answer = gym.ask_for(route, goal)
+      for line in answer.stdout.lines() { gym.follow(line, []) }
+      for line in answer.stderr.lines() {
+        if line.split(' ').list() is [.., "sets", name, "again"] { told.put(name) }
+      }
+    }
+
+    expect told == gym.at_hand
+  })
+}
