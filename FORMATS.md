@@ -131,5 +131,7 @@ the steps or the exit code. A full reset, a refusal or a mistake gives no warnin
 - `warning: taking down HOLD affects ROUTES` for each printed `strip` or `lift` of a hold that has
   routes other than NAME in OLD. ROUTES are those others, written as in a list. A shared hold counts
   too, and so does one that's set again.
+- `warning: only a full reset sets HOLD again` for each hold that the printed steps lift and don't
+  set, and that has no route in NEW.
 
-Warnings follow the order of the steps.
+Warnings follow the order of the steps. If a hold gets both, they come in the order above.

@@ -149,7 +149,7 @@ fn run_reset(old_file: cli.File?, new_file: cli.File?, route: cli.AnyText?) -> u
   }
 
   // Warnings go first, since a reader that stops early would end the program before them.
-  if route is some(name) { warn(warnings.find(before, name.text(), steps)) }
+  if route is some(name) { warn(warnings.find(before, after, name.text(), steps)) }
   io.with_stdout(add => step_format.write(steps, add)) catch e { return report_lost_output(e) }
   0
 }

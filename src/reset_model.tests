@@ -7,6 +7,7 @@ import ./model { Heading, UpToThree, compass }
 import ./reset
 import ./route_reset
 import ./step_format
+import ./warnings
 
 // What becomes of one of OLD's panels, or one of its holds. With none, it's left as it was.
 type BoardChange = removed | moved(Near, Near) | turned(UpToThree) | resized(Side, Side)
@@ -94,6 +95,13 @@ pub fn printed_route_steps(before: Model, after: Model, route: Name) -> List<Tex
   printed(route_reset.plan(layout.read(before.input), layout.read(after.input), names[route]))
 }
 
+fn route_warnings(before: Model, after: Model, route: Name) -> List<Text> {
+  from = layout.read(before.input)
+  to = layout.read(after.input)
+  steps = route_reset.plan(from, to, names[route])
+  warnings.find(from, to, names[route], steps).map(warning => warning.message())
+}
+
 pub fn stays(hold: Bolted, other: Model) -> Bool {
   other.holds.any(twin => {
     twin.name == hold.name
@@ -157,6 +165,26 @@ test "a reset has the steps that the model gives, in either direction" (week: We
   expect printed_steps(after, before) == expected_steps(after, before)
 }
 
+fn expected_warnings(before: Model, after: Model, route: Name, steps: [Text]) -> List<Text> {
+  var expected = List<Text>()
+  for hold in listed(before) {
+    name = names[hold.name]
+    is_lifted = steps.has("lift {site(hold)}")
+    others = routes_only_in("affects", hold.routes, [route])
+    if (is_lifted or steps.has("strip {site(hold)}")) and others != "" {
+      expected.push("taking down {name}{others}")
+    }
+
+    is_set = steps.any(line => line.starts_with("set {name} "))
+    has_route = after.holds.any(twin => twin.name == hold.name and not twin.routes.is_empty())
+    if is_lifted and not is_set and not has_route {
+      expected.push("only a full reset sets {name} again")
+    }
+  }
+
+  expected
+}
+
 fn expect_route_steps(before: Model, after: Model, route: Name) {
   own = (before.holds + after.holds).filter(hold => hold.routes.has(route)).map(hold => hold.name)
   if own.is_empty() {
@@ -183,9 +211,10 @@ fn expect_route_steps(before: Model, after: Model, route: Name) {
   })
 
   expect printed_route_steps(before, after, route) == expected
+  expect route_warnings(before, after, route) == expected_warnings(before, after, route, expected)
 }
 
-test "each route gets the steps or the refusal that the model gives" (week: Week) {
+test "each route gets the steps and warnings, or the refusal, that the model gives" (week: Week) {
   for (before, after) in [week.walls(), week.with_same_panels().walls()] {
     for route in 0..names.size {
       expect_route_steps(before, after, route)
