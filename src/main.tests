@@ -338,3 +338,35 @@ test "a lifted hold that no route's day will set again is named" with scenarios 
       == CommandResult { stdout: steps }
   })
 }
+
+const empty_new = "climbwall: NEW is empty. For a bare wall, use a file with just a comment\n"
+
+test "an empty NEW is refused, after a file that can't be read and before a mistake"
+    with scenarios {
+  with_tool(() => {
+    scenarios.write_file("nothing", "")
+    scenarios.write_file("bad", "panel\n")
+    reset = each("reset", "reset --route red", "reset --route pink")
+    for files in [
+      "gym.grids -", "gym.list nothing", "- nothing", "nothing nothing", "bad nothing",
+    ] {
+      expect run_command("{reset} {files}", input: "")
+        == CommandResult { exit_code: 2, stderr: empty_new }
+    }
+
+    expect run_command("{reset} x nothing")
+      == CommandResult { exit_code: 2, stderr: "climbwall: \"x\": no such file or folder\n" }
+  })
+}
+
+test "an empty OLD is a bare wall, and so is a NEW that has bytes but no words" with scenarios {
+  with_tool(() => {
+    scenarios.write_file("wall", "panel a at 0,0 size 3x1\nj:N:red . .\n")
+    expect run_command("reset - wall", input: "") == CommandResult {
+      stdout: "mount a at 0,0 size 3x1 turned 0\nset j on a at 0,0 facing N routes red\n",
+    }
+
+    expect run_command("reset wall -", input: each("# the wall comes down\n", "\n", "\u{feff}"))
+      == CommandResult { stdout: "strip j on a at 0,0\nunmount a\n" }
+  })
+}

@@ -29,6 +29,12 @@ printf 'panel a at 0,0 size 2x1 turned 90\njug:E:red  .\n' > turned
 expect_exit 0 "$PROGRAM" reset - turned < list
 echo 'turn jug on a at 0,1 facing S' | diff - out
 
+# A pipe is empty if the command before it fails, or if OLD has already been read from it.
+expect_exit 2 sh -c '"$PROGRAM" to-list missing | "$PROGRAM" reset list -'
+expect_text err 'NEW is empty'
+expect_exit 2 sh -c 'cat list | "$PROGRAM" reset - /dev/stdin'
+expect_text err 'NEW is empty'
+
 # A control character in the input mustn't reach the terminal.
 printf 'panel a\033[2J at 0,0 size 1x1\n' > bad
 expect_exit 1 "$PROGRAM" to-list bad
