@@ -107,6 +107,11 @@ fn run_reset(old_file: cli.File?, new_file: cli.File?, route: cli.AnyText?) -> u
     io.with_stdout returned _ and step_format.write.calls.size == 1
   }
 
+  // A command that fails leaves nothing in its pipe, so an empty NEW never gives a plan.
+  claim before io.with_stdout(_) {
+    last read_input(file) returned bytes and identical(file, new_file) and not bytes.is_empty()
+  }
+
   // The writer gets the very plan from OLD's wall to NEW's.
   claim before reset.plan(from, _) {
     any read_input(file) returned bytes {
