@@ -82,7 +82,11 @@ code point. Comments and spacing aren't kept.
 
 Each file may be grids or a list. Its format is told by its first line that has words before any
 comment and isn't a panel line. If that line's first word is `hold`, or there's no such line, the
-file is a list. Otherwise it's grids. An empty file is a bare wall.
+file is a list. Otherwise it's grids.
+
+An empty OLD is a bare wall. A NEW that has no bytes at all is refused, with or without `--route`,
+with exit code 2 and no output. For a bare wall, use a file with just a comment. This refusal comes
+after a file that can't be read, and before any mistake.
 
 A hold is known by its name. A panel is the same panel if it has the same name and the same `size`,
 as sketched. A hold **stays** if it's in the same cell of the same panel's sketch in both layouts.

@@ -19,6 +19,7 @@
 12. `reset --route` moves no panel. It touches a hold that isn't the route's only to take it off a
     bolt that one of the route's holds goes on.
 13. `reset --route` never takes down a hold that another route has in OLD without naming that route.
+14. An empty NEW never gives a plan.
 
 ## Other rules
 FORMATS.md defines both text formats, and what counts as a mistake in them. It also says how `reset`
@@ -54,6 +55,9 @@ A line that isn't UTF-8, or has an unusual line break, still counts when `reset`
 format. As anywhere else, only spaces and tabs separate its words.
 
 A panel that's turned has other details, and is remounted, even if it covers the same bolts.
+
+A NEW with only a blank line or a byte-order mark has bytes, so it's a bare wall. A bare wall
+converts to no bytes at all, so a conversion of one is refused as NEW.
 
 A file with only panel lines is a list of bare panels to `reset`, even if it was meant as grids
 whose rows are missing.

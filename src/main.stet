@@ -74,6 +74,10 @@ fn report_refusal(refusal: Refusal) -> u8 {
 
 fn report_unreadable(reason: io.Error) -> u8 { io.report(2, "climbwall: {reason}") }
 
+fn report_empty_new() -> u8 {
+  io.report(2, "climbwall: NEW is empty. For a bare wall, use a file with just a comment")
+}
+
 fn report_lost_output(reason: io.Error) -> u8 {
   io.report(3, "climbwall: the output is incomplete: {reason}")
 }
@@ -141,9 +145,10 @@ fn run_reset(old_file: cli.File?, new_file: cli.File?, route: cli.AnyText?) -> u
     return cli.report(cli.invalid("climbwall", "only one of OLD and NEW can be -"))
   }
 
-  // A file that can't be read is reported before a mistake in either one.
+  // A file that can't be read is reported first, then an empty NEW, and then a mistake.
   old_input = read_input(old_file) catch e { return report_unreadable(e) }
   new_input = read_input(new_file) catch e { return report_unreadable(e) }
+  if new_input.is_empty() { return report_empty_new() }
   before = layout.read(old_input) catch mistake { return report_mistake(old_file, mistake) }
   after = layout.read(new_input) catch mistake { return report_mistake(new_file, mistake) }
 
