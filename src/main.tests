@@ -370,3 +370,23 @@ test "an empty OLD is a bare wall, and so is a NEW that has bytes but no words" 
       == CommandResult { stdout: "strip j on a at 0,0\nunmount a\n" }
   })
 }
+
+const comma_advice = "routes need a plain comma between them"
+
+test "the wrong comma doesn't quietly take a hold off its route" with scenarios {
+  with_tool(() => {
+    expect run_command("to-list", input: "panel a at 0,0 size 3x1\nj:N:red k:N:red\u{ff0c}blue .\n")
+      == CommandResult {
+        exit_code: 1,
+        stderr: "<stdin>:2: {comma_advice}, but 'red\u{ff0c}blue' has U+FF0C\n",
+      }
+
+    semicolon = "{comma_advice}, but 'red;blue' has ';'\n"
+    input = "panel a at 0,0 size 3x1\nhold j;1 on a at 0,0 facing N routes red/blue\n"
+      + "hold k on a at 1,0 facing N routes red;blue\n"
+    expect run_command("to-grids", input: input)
+      == CommandResult { exit_code: 1, stderr: "<stdin>:3: {semicolon}" }
+    expect reset_row("red", "j:N:red k:N:red .", "j:N:red k:N:red;blue .")
+      == CommandResult { exit_code: 1, stderr: "new.grids:2: {semicolon}" }
+  })
+}
