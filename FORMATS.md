@@ -16,6 +16,9 @@ the end of the line, needs no space after its `#`, and may have more `#` in it. 
   and `#`. Case matters, but it doesn't matter whether an accent is typed as part of its letter.
 - A **direction** is one of `N NE E SE S SW W NW`, where `N` is up and `E` is right.
 - **Routes** are names with commas between them, as in `red,6a+`. Order and repeats don't matter.
+  A route's name can't have what might be meant as that comma: `;`, U+037E (the Greek question mark,
+  which is written back as `;`), U+FF0C `，`, U+FF1B `；` or U+3001 `、`. That's an error on its line.
+  A hold's or a panel's name may have them.
 
 A **panel line** carries all of a panel's details, and is the same in both formats:
 

@@ -17,6 +17,13 @@ fn is_name_char(c: Char) -> Bool {
     or is_other_blank(c))
 }
 
+// These look like the comma between two routes, or are typed for it. U+037E is written back as ';'.
+fn is_wrong_comma(c: Char) -> Bool { c is ';' | '\u{37e}' | '\u{ff0c}' | '\u{ff1b}' | '\u{3001}' }
+
+fn char_text(c: Char) -> Text {
+  if c is ':' | ',' | ';' { "'{c}'" } else { lines.code_point_text(c) }
+}
+
 // `kind` says what's named, such as "hold".
 pub fn read_name(line: Line, kind: Str, word: Str) -> Text {
   claim if succeeds { result == unicode.nfc_spec(word) }
@@ -24,8 +31,7 @@ pub fn read_name(line: Line, kind: Str, word: Str) -> Text {
   if word.is_empty() { fail line.mistake("a {kind}'s name is missing") }
   for c in word.chars {
     if is_name_char(c) { continue }
-    shown = if c is ':' | ',' { "'{c}'" } else { lines.code_point_text(c) }
-    fail line.mistake("the {kind} name '{word}' can't contain {shown}")
+    fail line.mistake("the {kind} name '{word}' can't contain {char_text(c)}")
   }
 
   // Names that differ only in how an accent was typed look the same, so they have to be the same.
@@ -53,6 +59,10 @@ pub spec fn are_routes_in(word: [u8], routes: Set<Text>) -> Bool {
 
 pub fn read_routes(line: Line, word: Str) -> Set<Text> {
   claim if succeeds { are_routes_in(word, result) }
+
+  if word.chars.first_where(is_wrong_comma) is some(c) {
+    fail line.mistake("routes need a plain comma between them, but '{word}' has {char_text(c)}")
+  }
 
   var routes = Set<Text>()
   for name in word.split(',') { routes.put(read_name(line, "route", name)) }
