@@ -390,3 +390,20 @@ test "the wrong comma doesn't quietly take a hold off its route" with scenarios 
       == CommandResult { exit_code: 1, stderr: "new.grids:2: {semicolon}" }
   })
 }
+
+fn invisible_note(code: Str) -> Text { " (this line has an invisible {code})" }
+
+test "a message names the invisible character that makes it look false" with scenarios {
+  with_tool(() => {
+    expect reset_row("red", "j:N:red . .", "j:N\u{a0}. .") == CommandResult {
+      exit_code: 1,
+      stderr: "new.grids:2: a row of panel 'a' needs 3 cells, but has 2{invisible_note("U+00A0")}\n",
+    }
+
+    first = "\u{feff}panel a at 0,0 size 3x1\nj:N . .\n"
+    second = "\u{feff}panel b at 3,0 size 3x1\nk:N . .\n"
+    message = "expected a panel line, since panel 'a' has only 1 row{invisible_note("U+FEFF")}"
+    expect run_command("to-list", input: first + second)
+      == CommandResult { exit_code: 1, stderr: "<stdin>:3: {message}\n" }
+  })
+}
