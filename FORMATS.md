@@ -20,6 +20,10 @@ the end of the line, needs no space after its `#`, and may have more `#` in it. 
   which is written back as `;`), U+FF0C `，`, U+FF1B `；` or U+3001 `、`. That's an error on its line.
   A hold's or a panel's name may have them.
 
+If the line that an error is reported on has, before any comment, an invisible character that no
+name may have, the message also names the first one, as in `U+00A0`. Spaces, tabs, line breaks and
+the input's opening byte-order mark don't count, nor does a line that isn't UTF-8.
+
 A **panel line** carries all of a panel's details, and is the same in both formats:
 
     panel NAME at X,Y size COLUMNSxROWS [turned 0|90|180|270]

@@ -47,6 +47,9 @@ If the hold or panel that's in the way was given several times, an error names i
 A position or a size may have a `+` or leading zeros, which don't count as digits and aren't written
 back. A turn may have neither.
 
+A control character, such as NUL or ESC, counts as invisible, and so does every space but the plain
+one, such as U+3000.
+
 An accent counts as a visible character, even with no letter before it.
 
 A byte-order mark is ignored at the very start of the input, and so is a CR at the very end.

@@ -98,3 +98,18 @@ pub fn find_first_word(input: [u8], is_wanted: fn([u8]) -> Bool) -> [u8]? {
 
   none
 }
+
+// Returns the first wanted character in a line's words, before any comment. A line break doesn't
+// count, and a line that isn't UTF-8 has no characters.
+pub fn find_char(input: [u8], number: Int, is_wanted: fn(Char) -> Bool) -> Char? {
+  bytes = (input.strip_prefix("\u{feff}") else input).split('\n').get(number - 1)
+    else panic("the input has that line")
+  for word in (try bytes.utf8()).split_in(word_gaps) {
+    if word.starts_with("#") { break }
+    for c in word.chars {
+      if is_wanted(c) and not is_other_line_break(c) { return c }
+    }
+  }
+
+  none
+}

@@ -9,6 +9,7 @@ import ./list_format
 import ./reset
 import ./route_reset { Refusal }
 import ./step_format
+import ./syntax
 import ./warnings { Warning }
 
 // Converts grids of climbing wall panels to a list of hold placements, and back, and plans resets.
@@ -63,9 +64,9 @@ fn convert(from: Format, input: [u8]) {
 }
 
 // Uses the FILE:LINE form that editors can jump to.
-fn report_mistake(file: cli.File?, mistake: Mistake) -> u8 {
+fn report_mistake(file: cli.File?, input: [u8], mistake: Mistake) -> u8 {
   source = file?.text() else "<stdin>"
-  io.report(1, system.unquoted_line("{source}:{mistake.line}: {mistake.message}"))
+  io.report(1, system.unquoted_line("{source}:{mistake.line}: {syntax.explain(mistake, input)}"))
 }
 
 fn report_refusal(refusal: Refusal) -> u8 {
@@ -95,7 +96,7 @@ fn run_conversion(from: Format, file: cli.File?) -> u8 {
   input = read_input(file) catch e { return report_unreadable(e) }
   convert(from, input) catch e {
     return match e {
-      Mistake(mistake) => report_mistake(file, mistake)
+      Mistake(mistake) => report_mistake(file, input, mistake)
       io.Error(reason) => report_lost_output(reason)
     }
   }
@@ -149,8 +150,13 @@ fn run_reset(old_file: cli.File?, new_file: cli.File?, route: cli.AnyText?) -> u
   old_input = read_input(old_file) catch e { return report_unreadable(e) }
   new_input = read_input(new_file) catch e { return report_unreadable(e) }
   if new_input.is_empty() { return report_empty_new() }
-  before = layout.read(old_input) catch mistake { return report_mistake(old_file, mistake) }
-  after = layout.read(new_input) catch mistake { return report_mistake(new_file, mistake) }
+  before = layout.read(old_input) catch mistake {
+    return report_mistake(old_file, old_input, mistake)
+  }
+
+  after = layout.read(new_input) catch mistake {
+    return report_mistake(new_file, new_input, mistake)
+  }
 
   steps = if route is some(name) {
     route_reset.plan(before, after, name.text()) catch refusal { return report_refusal(refusal) }

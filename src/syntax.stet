@@ -1,7 +1,7 @@
 // Reads and writes the parts that both formats share: names, directions, routes and panel lines.
 import unicode
 import ./geometry { Bolt, Coordinate, Direction, Length, Panel, Turn, max_length }
-import ./lines { Line }
+import ./lines { Line, Mistake }
 import ./wall { NamedPanel }
 
 // These are drawn as nothing, though Unicode doesn't count them as spaces or as ignorable.
@@ -9,12 +9,21 @@ fn is_other_blank(c: Char) -> Bool {
   c is '\u{2800}' | '\u{fff9}'..='\u{fffc}' | '\u{13430}'..='\u{13442}' | '\u{16fe4}' | '\u{1d159}'
 }
 
-fn is_name_char(c: Char) -> Bool {
-  not (c is ':' | ',' | '#'
-    or c.is_space()
-    or c.is_unsafe_to_print()
-    or unicode.is_default_ignorable(c)
-    or is_other_blank(c))
+fn is_invisible(c: Char) -> Bool {
+  c.is_space() or c.is_unsafe_to_print() or unicode.is_default_ignorable(c) or is_other_blank(c)
+}
+
+fn is_name_char(c: Char) -> Bool { not (c is ':' | ',' | '#' or is_invisible(c)) }
+
+// Returns the message for a mistake in this input. Any message can look false if its line has a
+// character that can't be seen, so this adds the first one.
+pub fn explain(mistake: Mistake, input: [u8]) -> Text {
+  c = lines.find_char(input, mistake.line, is_invisible) else return mistake.message
+  code = lines.code_point_text(c)
+
+  // `read_name` may have named it already.
+  if mistake.message.ends_with(code) { return mistake.message }
+  "{mistake.message} (this line has an invisible {code})"
 }
 
 // These look like the comma between two routes, or are typed for it. U+037E is written back as ';'.

@@ -80,7 +80,7 @@ fn chars_with(property: Str) -> Set<Int> {
   codes
 }
 
-test "a name may have any visible character but a separator, and no invisible one" {
+fn invisible_chars() -> Set<Int> {
   var invisible = Set.of(blanks.map(c => Int(c)))
   for property in ["White_Space", "Control", "Format", "Default_Ignorable_Code_Point"] {
     invisible.add_all(chars_with(property))
@@ -90,7 +90,11 @@ test "a name may have any visible character but a separator, and no invisible on
   invisible.extend(List.filled_by(128, i => 0x10fe80 + i))
 
   // These are format characters, but they're drawn, as the Arabic number sign is.
-  invisible = invisible.difference(chars_with("Prepended_Concatenation_Mark"))
+  invisible.difference(chars_with("Prepended_Concatenation_Mark"))
+}
+
+test "a name may have any visible character but a separator, and no invisible one" {
+  invisible = invisible_chars()
   line = line_of("")
   for code in 0..=0x10ffff {
     c = Char.of(u32(code)) else continue
@@ -105,4 +109,43 @@ test "a name may have any visible character but a separator, and no invisible on
 test "a name may be in any script" {
   name = each("jug_1", "6a+", "gr\u{fc}n", "зацеп", "قبضة", "पकड़", "岩", "🧗")
   expect read_name(line_of(""), "hold", name) == name
+}
+
+fn explained(input: [u8], line: Int = 1) -> Text {
+  explain(Mistake { line, message: "wrong" }, input)
+}
+
+test "every invisible character is named in a message, but a space, a tab or a line break" {
+  invisible = invisible_chars()
+  for code in 0..=0x10ffff {
+    c = Char.of(u32(code)) else continue
+    is_gap = c is ' ' | '\t'..='\r' | '\u{85}' | '\u{2028}' | '\u{2029}'
+    expect explained("a{c}b")
+      == if invisible.has(code) and not is_gap {
+        "wrong (this line has an invisible U+{code.hex(4).upper_ascii()})"
+      } else {
+        "wrong"
+      }
+  }
+}
+
+test "only the reported line counts, up to its comment" {
+  named = "wrong (this line has an invisible U+00A0)"
+  expect explained("\u{200b}\n\na\u{a0}\u{200b}\r\n\u{200b}", 3) == named
+  expect explained(each("\u{a0}# a", "a#b \u{a0}", "a\r#\u{a0}", "a\u{c}#\u{a0}")) == named
+  expect explained(each("a #\u{a0}", "a\t# \u{a0}", "\u{feff}#\u{a0}", "a\n\u{a0}")) == "wrong"
+  expect explained(concat(["\u{a0} # ", [0xff]])) == "wrong"
+}
+
+test "only the input's opening byte-order mark doesn't count" {
+  named = "wrong (this line has an invisible U+FEFF)"
+  expect explained("\u{feff}a") == "wrong"
+  expect explained("\u{feff}\u{feff}a") == named
+  expect explained("\u{feff}a\n\u{feff}# b", 2) == named
+}
+
+test "a character that the message already names isn't named twice" {
+  mistake = Mistake { line: 1, message: "the hold name 'a\u{a0}' can't contain U+00A0" }
+  expect explain(mistake, "a\u{a0}:N") == mistake.message
+  expect explain(mistake, "\u{200b} a\u{a0}:N").ends_with("invisible U+200B)")
 }
