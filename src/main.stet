@@ -142,6 +142,23 @@ fn run_reset(old_file: cli.File?, new_file: cli.File?, route: cli.AnyText?) -> u
     }
   }
 
+  // With a route, no step is printed until the warnings about those very steps have been given.
+  claim before step_format.write(written, _) {
+    if route is some(name) {
+      last route_reset.plan(from, to, _) returned _
+        and last warnings.find(old_wall, new_wall, asked, checked) returned found
+        and identical(old_wall, from)
+        and identical(new_wall, to)
+        and asked == name.text()
+        and identical(checked, written)
+        and last warn(given) returned _
+        and identical(given, found)
+    }
+  }
+
+  // A full reset, a refusal or a mistake gives no warning.
+  claim before warn(_) { route is not none and route_reset.plan returned _ }
+
   if old_file is none and new_file is none {
     return cli.report(cli.invalid("climbwall", "only one of OLD and NEW can be -"))
   }
