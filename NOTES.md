@@ -44,6 +44,9 @@ in a word is reported before anything else that's wrong with the words.
 
 If the hold or panel that's in the way was given several times, an error names its first line.
 
+A wrong comma that has a space beside it can give a line too many words. The message may then be
+about that, and not about the comma.
+
 A position or a size may have a `+` or leading zeros, which don't count as digits and aren't written
 back. A turn may have neither.
 

@@ -51,15 +51,43 @@ the route in OLD or in NEW. If another hold is on a bolt that one of those needs
 It refuses a route that no hold has, and a reset that unmounts or mounts any panel. The steps always
 start from OLD, so bring OLD up to date with one day's work before you plan the next.
 
+Standard error names each other route that a hold is taken from, so that you can close it. It also
+names each hold that's left lifted and has no route in NEW, since no route's day will set it:
+
+    $ printf 'panel a at 0,0 size 3x1\nj:N:red k:N:blue .\n' > old.grids
+    $ printf 'panel a at 0,0 size 3x1\n. j:N:red k:N\n' > new.grids
+    $ climbwall reset --route red old.grids new.grids
+    warning: taking down k affects blue
+    warning: only a full reset sets k again
+    lift j on a at 0,0
+    lift k on a at 1,0
+    set j on a at 1,0 facing N routes red
+
+Any reset refuses a NEW that has no bytes, since that's what a failed command leaves in a pipe. For
+a bare wall, use a file with just a comment. An empty OLD is a bare wall.
+
 The first mistake in the input stops the command before it prints any result:
 
     $ (cat examples/gym.list; echo 'hold crimp2 on slab at 1,1 facing S') | climbwall to-grids
     <stdin>:8: hold 'crimp2' claims the bolt at 1,1, which 'jug1' has (line 2)
 
-The exit code is 1 for a mistake in the input, 2 for a wrong command line, a file that can't be read
-or a refused `--route`, and 3 if the output can't be written. If the reader of a pipe stops early,
-as `head` does, it ends quietly with 141. It never changes a file. `reset` reads both files before
-it looks for mistakes, and reports OLD's first. It exits with 0 whether or not there's work to do.
+If that line has an invisible character before any comment, the message names the first one too.
+
+The exit code is 1 for a mistake in the input, 2 for a wrong command line, a file that can't be
+read, an empty NEW or a refused `--route`, and 3 if the output can't be written. If the reader of a
+pipe stops early, as `head` does, it ends quietly with 141. It never changes a file. `reset` reads
+both files before it looks for mistakes, and reports OLD's first. It exits with 0 whether or not
+there's work to do, or a warning.
+
+## Limits
+- Finish a reset that's done route by route with a full one. A hold that's on no route has no day of
+  its own, so only a full reset is sure to leave it as NEW has it.
+- A route that earlier days took down entirely is refused as unknown, since neither the updated OLD
+  nor NEW has it.
+- A file that's cut short may be accepted, if what's left is a layout. As NEW, it plans to strip the
+  holds that were cut off.
+- `red #1,blue` is `red` and a comment, and `red/blue` is one route. Only a plain comma separates
+  routes. A semicolon or a full-width comma there is a mistake.
 
 ## What's proved
 For every panel and turn (src/geometry.stet):
@@ -117,6 +145,7 @@ where src/gym.stet defines what each step does:
 - The plan goes from OLD to NEW, each read as grids or as a list. No step is printed if either has a
   mistake. Once a reset has started, it exits with 0 only if that plan went to the writer, which
   took each step once, in order, and finished.
+- No step is printed if NEW has no bytes, with or without `--route`.
 
 For a reset of one route (src/route_reset.stet and src/main.stet):
 - Doing the steps in order on OLD leaves the route with exactly the holds that NEW gives it, on
@@ -130,11 +159,21 @@ For a reset of one route (src/route_reset.stet and src/main.stet):
 - No step is printed after a mistake or a refusal. Once the reset has started, it exits with 0 only
   if the plan for the route that was asked for went to the writer, and the writer finished.
 
+For the warnings (src/warnings.stet and src/main.stet):
+- A route is warned of for a hold exactly when the steps strip or lift that hold, OLD has it on that
+  route, and that isn't the route that was asked for.
+- A hold is warned of as needing a full reset exactly when the steps lift it and don't set it, and
+  it has no route in NEW.
+- With `--route`, no step is printed until the warnings for those very steps have gone to their
+  writer. Nothing goes to it in a full reset, or after a refusal or a mistake. That it prints them
+  is only tested.
+
 ## What's only tested
 The proofs stop short of the bytes that are printed, so the whole trip from file to file is only
 tested. So are these parts of it:
 - That a command reads the files that you name, and that `reset` starts a reset at all.
-- Which characters a name may have, and that unusual line breaks are refused.
+- Which characters a name may have, and that unusual line breaks and wrong commas are refused.
+- That a message names the first invisible character on its line.
 - That well-formed text is accepted. The proofs about reading mostly say what happens if it is.
 - That a line or a cell with something left over is refused, so that `routes red blue` or
   `jug:N:red:blue` can't quietly lose `blue`.
@@ -148,6 +187,7 @@ tested. So are these parts of it:
   there's no needless `unmount`, `mount`, `turn` or `tag`.
 - That with `--route`, a hold that isn't the route's gets just one step if it's in the way, and
   otherwise none.
+- The text and the order of the warnings, and that each reaches standard error just once.
 
 The tests compare both conversions with two separate models. One has full sketches of panels that
 are far apart. The other has crowded walls, where turned panels touch and overlap, holds clash,
@@ -157,10 +197,11 @@ panel, and a wall of 2000 panels, there and back with the built program.
 
 Resets of crowded walls are compared with a model too. Another test follows their printed lines one
 at a time, as a crew would, and checks that each can be done and that they end in NEW. Both are
-also done for each route by itself. The built program resets walls, and single routes, of up to a
-million holds.
+also done for each route by itself, with its warnings. The crew also does a day for each route in
+turn, and has to end with just those holds at hand that it was warned of. The built program resets
+walls, and single routes, of up to a million holds.
 
 A million holds take about a second and 800 MB. Each panel is checked against all the others, so
 100,000 panels take about 20 seconds. A reset between two walls of 100,000 holds takes about 0.4
-seconds, and one between two of a million about 3 seconds and 1.5 GB. One route takes as
-long, or up to 40% longer if every hold is on it.
+seconds, and one between two of a million about 3 seconds and 1.5 GB. One route takes as long, or up
+to half as long again if every hold is on it. A million warnings add about a second.

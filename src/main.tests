@@ -340,6 +340,20 @@ test "a lifted hold that no route's day will set again is named" with scenarios 
   })
 }
 
+test "a route that an earlier day took down entirely is unknown" with scenarios {
+  with_tool(() => {
+    expect reset_row("green", "j:N:red . .", "k:N:green . .") == CommandResult {
+      stdout: "strip j on a at 0,0\nset k on a at 0,0 facing N routes green\n",
+      stderr: "warning: taking down j affects red\n",
+    }
+
+    expect reset_row("red", "k:N:green . .", "k:N:green . .") == CommandResult {
+      exit_code: 2,
+      stderr: "climbwall: no hold in OLD or NEW has the route 'red'\n",
+    }
+  })
+}
+
 const empty_new = "climbwall: NEW is empty. For a bare wall, use a file with just a comment\n"
 
 test "an empty NEW is refused, after a file that can't be read and before a mistake"
