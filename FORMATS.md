@@ -1,16 +1,16 @@
 # The two formats
 Both describe a wall as a climber sees it. Distances are counted in bolts: `x` grows to the right,
-`y` grows upward, and either may be negative.
+`y` grows upward, and either may be negative. The wall is one flat grid of bolts, with no limit on
+the number of panels or holds.
 
 ## In both formats
 The text is UTF-8, with LF or CR LF line endings. Any other line break, such as a lone CR, a form
 feed or U+2028, is an error, even in a comment. Spaces or tabs separate words. Blank lines are
-ignored.
+ignored, and so is a byte-order mark at the very start of the input.
 
 A `#` begins a comment if it's the first character of its line, or has a space or a tab just before
-it. A byte-order mark at the start of the input doesn't count as a character. The comment runs to
-the end of the line, needs no space after its `#`, and may have more `#` in it. Any other `#`, as in
-`red#1` or `turned 90# by the door`, is an error.
+it. The comment runs to the end of the line, needs no space after its `#`, and may have more `#` in
+it. Any other `#`, as in `red#1` or `turned 90# by the door`, is an error.
 
 - A **name**, of a panel, a hold or a route, is one or more visible characters other than `:`, `,`
   and `#`. Case matters, but it doesn't matter whether an accent is typed as part of its letter.
@@ -68,15 +68,16 @@ hold sloper1 on corner at 3,0 facing NW
 ```
 
 ## Shared holds and clashes
-A hold's name stands for one physical hold. It may be given again on the same bolt, facing the same
-way, and then it belongs to all the routes that were given. A panel line may also be repeated with
-the same details, so each route can have a sketch of its own. A `.` never removes a hold.
+A hold's name stands for one physical hold, so two jugs need two names. It may be given again on the
+same bolt, facing the same way, and then it belongs to all the routes that were given. A panel line
+may also be repeated with the same details, so each route can have a sketch of its own. A `.` never
+removes a hold.
 
 These are errors. Each is reported at the later line, and names the earlier one:
 
 - two different holds on one bolt
 - one hold on two bolts, or facing two ways
-- two panels that overlap
+- two panels that overlap, even where the bolts that they share are empty
 - one panel name with two sets of details
 
 ## What the converter writes
@@ -98,7 +99,8 @@ after a file that can't be read, and before any mistake.
 A hold is known by its name. A panel is the same panel if it has the same name and the same `size`,
 as sketched. A hold **stays** if it's in the same cell of the same panel's sketch in both layouts.
 Holds ride with their panel when it's moved or turned, so a hold can stay although its position and
-direction on the wall change.
+direction on the wall change. A panel that's turned has other details, and is remounted, even if it
+covers the same bolts.
 
 Each step has a line, and they come in four groups, with no blank lines:
 
