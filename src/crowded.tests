@@ -1,8 +1,9 @@
 // Builds walls in a space so small that turned panels touch and overlap, and holds clash. A slow
 // model, written from FORMATS.md, says which lines are refused and what the rest convert to.
 import random
+import ./helpers { to_grids, to_list, without_padding }
 import ./lines { Mistake }
-import ./model { Heading, UpToThree, compass, to_grids, to_list, without_padding }
+import ./model { Heading, UpToThree, compass }
 
 // These are in the order of their code points. Several look like the formats' own words.
 pub const names: List<Text> = [

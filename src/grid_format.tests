@@ -1,15 +1,7 @@
 import ./geometry { Bolt }
+import ./helpers { grids_text, outcome, to_list }
 
-fn rewritten(input: Str) -> Text {
-  var output = List<u8>()
-  write(read(input), piece => output.extend(piece))
-  output.utf8_lossy()
-}
-
-fn error_of(input: Str) -> Text {
-  _ = read(input) catch e { return "{e.line}: {e.message}" }
-  "no error"
-}
+fn error_of(input: Str) -> Text { outcome(() => to_list(input)) }
 
 test "a turned panel turns its holds" {
   jug = read("panel a at 10,20 size 3x2 turned 270\n. . jug:NE:red\n. . .").holds["jug"]
@@ -28,7 +20,7 @@ test "sketches of one panel are merged, and its columns line up" {
     panel bare at 5,5 size 1x1
     .
     """
-  expect rewritten(input) == """
+  expect grids_text(read(input)) == """
     panel slab at 0,0 size 3x2 turned 90
     jug:N:blue,red  .  .
     岩岩:SE         .  岩:W:red
@@ -41,7 +33,7 @@ test "sketches of one panel are merged, and its columns line up" {
 
 test "names may look like the format's own words" {
   input = "panel panel at 0,0 size 2x1 turned 0\npanel:N:.  .:S:panel\n"
-  expect rewritten(input) == input
+  expect grids_text(read(input)) == input
 }
 
 test "a clash between two sketches points to the later row" {

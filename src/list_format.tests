@@ -1,18 +1,9 @@
-fn rewritten(input: Str) -> Text {
-  var output = List<u8>()
-  write(read(input), piece => output.extend(piece))
-  output.utf8_lossy()
-}
+import ./helpers { list_text, outcome, to_grids }
 
-// The line under test is line 3.
-fn error_of(last_line: Str) -> Text {
-  _ = read(
-    "panel slab at 0,0 size 3x2 turned 90\nhold jug on slab at 1,2 facing N\n{last_line}"
-  ) catch e {
-    return "{e.line}: {e.message}"
-  }
-
-  "no error"
+// Returns the mistake in a line that follows a panel and a hold, and so is line 3.
+fn error_on_line_3(line: Str) -> Text {
+  earlier = "panel slab at 0,0 size 3x2 turned 90\nhold jug on slab at 1,2 facing N\n"
+  outcome(() => to_grids(earlier + line))
 }
 
 test "a list is merged, grouped by panel and sorted" {
@@ -26,7 +17,7 @@ test "a list is merged, grouped by panel and sorted" {
     hold a on slab at 1,1 facing N routes red
     hold a on slab at 1,1 facing N routes blue
     """
-  expect rewritten(input) == """
+  expect list_text(read(input)) == """
     panel slab at 0,0 size 3x2 turned 0
     hold a on slab at 1,1 facing N routes blue,red
     hold b on slab at 2,1 facing S
@@ -40,36 +31,37 @@ test "a list is merged, grouped by panel and sorted" {
     """
 }
 
-test "an empty list is an empty wall" { expect rewritten("# nothing yet\n") == "" }
+test "an empty list is an empty wall" { expect list_text(read("# nothing yet\n")) == "" }
 
 test "a clash points to its line, and names the earlier one" {
-  expect error_of("hold crimp on slab at 1,2 facing N")
+  expect error_on_line_3("hold crimp on slab at 1,2 facing N")
     == "3: hold 'crimp' claims the bolt at 1,2, which 'jug' has (line 2)"
-  expect error_of("hold jug on slab at 0,0 facing N")
+  expect error_on_line_3("hold jug on slab at 0,0 facing N")
     == "3: hold 'jug' is at 0,0 here, but at 1,2 on line 2"
-  expect error_of("hold jug on slab at 1,2 facing SE")
+  expect error_on_line_3("hold jug on slab at 1,2 facing SE")
     == "3: hold 'jug' faces SE on the wall here, but N on line 2"
-  expect error_of("panel slab at 0,0 size 3x2") == "3: panel 'slab' has other details on line 1"
-  expect error_of("panel roof at 1,2 size 5x5")
+  expect error_on_line_3("panel slab at 0,0 size 3x2")
+    == "3: panel 'slab' has other details on line 1"
+  expect error_on_line_3("panel roof at 1,2 size 5x5")
     == "3: panel 'roof' overlaps panel 'slab' (line 1), which covers 0,0 to 1,2"
 }
 
 test "a hold has to be on its panel, as that's mounted" {
-  expect error_of("hold crimp on slab at 2,1 facing N")
+  expect error_on_line_3("hold crimp on slab at 2,1 facing N")
     == "3: hold 'crimp' at 2,1 is outside panel 'slab' (line 1), which covers 0,0 to 1,2"
-  expect error_of("hold crimp on roof at 0,0 facing N")
+  expect error_on_line_3("hold crimp on roof at 0,0 facing N")
     == "3: hold 'crimp' is on panel 'roof', which no earlier line defines"
 }
 
 test "a mistyped size is refused before it can be drawn" {
-  expect error_of("panel a at 9,9 size 8x1200000000000")
+  expect error_on_line_3("panel a at 9,9 size 8x1200000000000")
     == "3: the size '8x1200000000000' needs numbers from 1 to 1000"
 }
 
 test "a line that can't be read says what was expected" {
-  expect error_of("hold crimp on slab at 0,0 facing N routes red blue")
+  expect error_on_line_3("hold crimp on slab at 0,0 facing N routes red blue")
     == "3: expected 'hold NAME on PANEL at X,Y facing DIRECTION [routes ROUTES]'"
-  expect error_of("hold crimp on slab at 0,0 facing up")
+  expect error_on_line_3("hold crimp on slab at 0,0 facing up")
     == "3: expected a direction (N NE E SE S SW W NW), but found 'up'"
-  expect error_of(". . .") == "3: expected a line that begins with 'panel' or 'hold'"
+  expect error_on_line_3(". . .") == "3: expected a line that begins with 'panel' or 'hold'"
 }

@@ -1,33 +1,35 @@
 // These tests run the real main on a simulated machine.
 import server/scenarios { CommandResult, run_command, start_command }
+import ./helpers { gym_grids, gym_list, next_week }
 import ./lines
 
-const grids: Str = embed "../examples/gym.grids"
-const list: Str = embed "../examples/gym.list"
-const next_week: Str = embed "../examples/next_week.grids"
-
 pub fn with_tool(scene: fn()) {
-  scenarios.run(main, autostart: false, files: [("gym.grids", grids), ("gym.list", list)], scene)
+  scenarios.run(
+    main,
+    autostart: false,
+    files: [("gym.grids", gym_grids), ("gym.list", gym_list)],
+    scene,
+  )
 }
 
 test "the example converts both ways" with scenarios {
   with_tool(() => {
-    expect run_command("to-list gym.grids") == CommandResult { stdout: list }
-    expect run_command("to-grids gym.list") == CommandResult { stdout: grids }
+    expect run_command("to-list gym.grids") == CommandResult { stdout: gym_list }
+    expect run_command("to-grids gym.list") == CommandResult { stdout: gym_grids }
   })
 }
 
 test "standard input is read if there's no file" with scenarios {
   with_tool(() => {
-    expect run_command("to-list", input: grids) == CommandResult { stdout: list }
-    expect run_command("to-grids -", input: list) == CommandResult { stdout: grids }
+    expect run_command("to-list", input: gym_grids) == CommandResult { stdout: gym_list }
+    expect run_command("to-grids -", input: gym_list) == CommandResult { stdout: gym_grids }
     expect run_command("to-list", input: "") == CommandResult {}
   })
 }
 
 test "a mistake on the last line gives its place, and no output" with scenarios {
   with_tool(() => {
-    clash = list + "hold crimp2 on slab at 1,1 facing S\n"
+    clash = gym_list + "hold crimp2 on slab at 1,1 facing S\n"
     message = "8: hold 'crimp2' claims the bolt at 1,1, which 'jug1' has (line 2)\n"
     scenarios.write_file("clash.list", clash)
     expect run_command("to-grids clash.list")
@@ -168,7 +170,7 @@ test "a reset reads either format, from files or standard input" with scenarios 
     work = CommandResult { stdout: "{steps}\n" }
     scenarios.write_file("next.grids", next_week)
     expect run_command("reset gym.grids next.grids") == work
-    expect run_command("reset - next.grids", input: list) == work
+    expect run_command("reset - next.grids", input: gym_list) == work
     expect run_command("reset gym.list -", input: next_week) == work
     expect run_command("reset gym.list gym.grids") == CommandResult {}
   })
@@ -457,10 +459,10 @@ test "whatever the mistake, the message names just the first invisible character
   has_mark: Bool,
 ) with scenarios {
   (command, layout) = each(
-    ("to-list -", grids),
-    ("to-grids -", list),
-    ("reset - gym.list", grids),
-    ("reset --route red gym.grids -", list),
+    ("to-list -", gym_grids),
+    ("to-grids -", gym_list),
+    ("reset - gym.list", gym_grids),
+    ("reset --route red gym.grids -", gym_list),
   )
   var all = layout.bytes.split('\n').map(line => copy line)
   edit line = all[Int(changed) % all.size]

@@ -1,6 +1,7 @@
 // Compares both conversions with a slow model that's written from FORMATS.md. The model turns a
 // whole sketch as one would turn a sheet of paper, and uses none of the program's geometry.
 import ./grid_format
+import ./helpers { gym_grids, gym_list, outcome, to_grids, to_list, without_padding }
 import ./lines { Mistake }
 import ./list_format
 import ./wall
@@ -85,22 +86,6 @@ fn for_all(plans: [Plan], section: fn(Int, Plan) -> Text) -> Text {
   List.filled_by(plans.size, index => section(index, plans[index])).join("\n")
 }
 
-pub fn to_list(grids: Str) -> Text {
-  var output = List<u8>()
-  list_format.write(grid_format.read(grids), piece => output.extend(piece))
-  output.utf8_lossy()
-}
-
-pub fn to_grids(list: Str) -> Text {
-  var output = List<u8>()
-  grid_format.write(list_format.read(list), piece => output.extend(piece))
-  output.utf8_lossy()
-}
-
-pub fn without_padding(text: Str) -> List<Text> {
-  text.lines().map(line => line.words().list().join(" "))
-}
-
 test "both conversions match the model, and so undo each other" (plans: List<Plan>) {
   grids = for_all(plans, (index, plan) => sketch(index, plan))
   list = for_all(plans, placements)
@@ -138,9 +123,6 @@ test "the first line to contradict an earlier one is the error" (claims: List<Cl
   expect grid_format.read(grids).holds.size == Set.of(claims).size
 }
 
-const example_grids: [u8] = embed "../examples/gym.grids"
-const example_list: [u8] = embed "../examples/gym.list"
-
 // Returns the text with each byte in turn dropped, or swapped for one that means something.
 fn typos(text: [u8]) -> List<List<u8>> {
   var damaged = List<List<u8>>()
@@ -160,7 +142,7 @@ fn contents(read: wall.Wall) -> (List<wall.NamedPanel>, Map<Text, wall.Hold>) {
 }
 
 test "grids with a typo are refused, or else survive the round trip" {
-  for damaged in typos(example_grids) {
+  for damaged in typos(gym_grids) {
     before = grid_format.read(damaged) catch Mistake(_) { continue }
     after = grid_format.read(to_grids(to_list(damaged.utf8_lossy())))
     expect contents(after) == contents(before)
@@ -168,16 +150,11 @@ test "grids with a typo are refused, or else survive the round trip" {
 }
 
 test "a list with a typo is refused, or else survives the round trip" {
-  for damaged in typos(example_list) {
+  for damaged in typos(gym_list) {
     before = list_format.read(damaged) catch Mistake(_) { continue }
     after = list_format.read(to_list(to_grids(damaged.utf8_lossy())))
     expect contents(after) == contents(before)
   }
-}
-
-// Returns the converted text, or else the mistake.
-fn outcome(convert: fn(Str) -> Text fails Mistake, input: Str) -> Text {
-  convert(input) catch e { "{e.line}: {e.message}" }
 }
 
 // Types a '#' at each place in each line of a text that has no mistake, and no '#' of its own.
@@ -190,7 +167,7 @@ fn expect_comment_or_refusal(text: Str, convert: fn(Str) -> Text fails Mistake) 
       for typed in ["#", "##", "# ", "#1 red#2"] {
         input = before + typed + line[at..] + after
         if at == 0 or line[at - 1] is ' ' | '\t' {
-          expect outcome(convert, input) == outcome(convert, before + after)
+          expect outcome(() => convert(input)) == outcome(() => convert(before + after))
         } else {
           expect convert(input) fails Mistake { line: refused, message }
             and refused == index + 1
@@ -203,8 +180,8 @@ fn expect_comment_or_refusal(text: Str, convert: fn(Str) -> Text fails Mistake) 
 
 test "a '#' anywhere begins a comment after a space, or else is refused at its line" {
   space = each(" ", "\t")
-  expect_comment_or_refusal(example_grids.utf8_lossy().replace(" ", space), to_list)
-  expect_comment_or_refusal(example_list.utf8_lossy().replace(" ", space), to_grids)
+  expect_comment_or_refusal(gym_grids.replace(" ", space), to_list)
+  expect_comment_or_refusal(gym_list.replace(" ", space), to_grids)
 }
 
 // The last two don't fit in an Int.

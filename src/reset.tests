@@ -1,10 +1,8 @@
+import ./helpers { steps_text }
 import ./layout
-import ./step_format
 
-pub fn planned(before: Str, after: Str) -> Text {
-  var output = List<u8>()
-  step_format.write(plan(layout.read(before), layout.read(after)), piece => output.extend(piece))
-  output.utf8_lossy().trim_suffix("\n")
+fn planned(before: Str, after: Str) -> Text {
+  steps_text(plan(layout.read(before), layout.read(after)))
 }
 
 test "a hold that stays is only turned or tagged" {

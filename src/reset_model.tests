@@ -2,11 +2,11 @@
 import ./crowded {
   Board, Bolted, Format, Model, Mounted, Name, Near, Side, Step, built, given, names, pick,
 }
+import ./helpers { steps_text }
 import ./layout
 import ./model { Heading, UpToThree, compass }
 import ./reset
 import ./route_reset
-import ./step_format
 import ./warnings
 
 // What becomes of one of OLD's panels, or one of its holds. With none, it's left as it was.
@@ -81,11 +81,7 @@ pub fn Week.with_same_panels(self) -> Week {
   week
 }
 
-fn printed(steps: [reset.Step]) -> List<Text> {
-  var output = List<u8>()
-  step_format.write(steps, piece => output.extend(piece))
-  output.utf8_lossy().lines().map(line => "{line}")
-}
+fn printed(steps: [reset.Step]) -> List<Text> { steps_text(steps).lines().map(line => "{line}") }
 
 pub fn printed_steps(before: Model, after: Model) -> List<Text> {
   printed(reset.plan(layout.read(before.input), layout.read(after.input)))

@@ -1,11 +1,8 @@
+import ./helpers { steps_text }
 import ./layout
-import ./step_format
 
-pub fn planned(before: Str, after: Str, route: Str) -> Text {
-  var output = List<u8>()
-  steps = plan(layout.read(before), layout.read(after), route)
-  step_format.write(steps, piece => output.extend(piece))
-  output.utf8_lossy().trim_suffix("\n")
+fn planned(before: Str, after: Str, route: Str) -> Text {
+  steps_text(plan(layout.read(before), layout.read(after), route))
 }
 
 test "a route gets all the steps of the holds that have it in either layout" {

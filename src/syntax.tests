@@ -1,9 +1,8 @@
+import ./helpers { outcome }
+
 fn line_of(text: Str) -> Line { Line { number: 7, words: text.words().list() } }
 
-fn panel_error(text: Str) -> Text {
-  _ = read_panel(line_of(text)) catch e { return e.message }
-  "no error"
-}
+fn panel_error(text: Str) -> Text { outcome(() => panel_text(read_panel(line_of(text)))) }
 
 test "any panel line reads back" (panel: Panel) {
   named = NamedPanel { name: "slab", panel, line: 7 }
@@ -23,19 +22,20 @@ test "the largest panel may be at the farthest position, and have signs and lead
 
 test "each mistake in a panel line is explained" {
   expect panel_error("panel a at 0,0 size 1x1 turned")
-    == "expected 'panel NAME at X,Y size COLUMNSxROWS [turned DEGREES]'"
-  expect panel_error("panel a at 0 size 1x1") == "expected a position such as 3,-4, but found '0'"
+    == "7: expected 'panel NAME at X,Y size COLUMNSxROWS [turned DEGREES]'"
+  expect panel_error("panel a at 0 size 1x1")
+    == "7: expected a position such as 3,-4, but found '0'"
   expect panel_error("panel a at 0,-1000000000000000000 size 1x1")
-    == "the position '0,-1000000000000000000' has a number of more than 18 digits"
-  expect panel_error("panel a at 0,0 size 1x") == "expected a size such as 8x12, but found '1x'"
-  expect panel_error("panel a at 0,0 size 0x1") == "the size '0x1' needs numbers from 1 to 1000"
+    == "7: the position '0,-1000000000000000000' has a number of more than 18 digits"
+  expect panel_error("panel a at 0,0 size 1x") == "7: expected a size such as 8x12, but found '1x'"
+  expect panel_error("panel a at 0,0 size 0x1") == "7: the size '0x1' needs numbers from 1 to 1000"
   expect panel_error("panel a at 0,0 size 99999999999999999999ax1")
-    == "expected a size such as 8x12, but found '99999999999999999999ax1'"
+    == "7: expected a size such as 8x12, but found '99999999999999999999ax1'"
   expect panel_error("panel a at 0,0 size 1x1 turned 45")
-    == "expected a turn of 0, 90, 180 or 270, but found '45'"
-  expect panel_error("panel a:b at 0,0 size 1x1") == "the panel name 'a:b' can't contain ':'"
+    == "7: expected a turn of 0, 90, 180 or 270, but found '45'"
+  expect panel_error("panel a:b at 0,0 size 1x1") == "7: the panel name 'a:b' can't contain ':'"
   expect panel_error("panel a\u{a0}b at 0,0 size 1x1")
-    == "the panel name 'a\u{a0}b' can't contain U+00A0"
+    == "7: the panel name 'a\u{a0}b' can't contain U+00A0"
 }
 
 test "routes are sorted, and each is kept once however its accents were typed" {
