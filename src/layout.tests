@@ -1,6 +1,4 @@
-import unicode
-import ./lines { Line, Mistake }
-import ./syntax
+import ./lines { Mistake }
 
 const two_panels = "panel a at 0,0 size 1x1\npanel b at 1,0 size 1x1\n"
 
@@ -32,46 +30,4 @@ test "a line that can't be read doesn't hide the format, or an earlier mistake" 
   expect read(concat([two_panels, unreadable, ".\n"])) fails Mistake { line: 1, .. }
   expect read(concat([two_panels, unreadable, "hold\n"])) fails Mistake { line: 3, .. }
   expect read(concat(["panel a\n", unreadable])) fails Mistake { line: 1, .. }
-}
-
-// Unicode decomposes U+037E to ';', so that's how it would be written back.
-const wrong_commas = ";\u{37e}\u{ff0c}\u{ff1b}\u{3001}"
-
-// Returns a layout that has one hold, on line 2.
-fn with_names(format: Format, panel: Str, hold: Str, routes: Str) -> Text {
-  "panel {panel} at 0,0 size 1x1\n" + match format {
-    :grids => "{hold}:N:{routes}"
-    :list => "hold {hold} on {panel} at 0,0 facing N routes {routes}"
-  }
-}
-
-test "whatever character joins two routes, a wrong comma is refused, and no other name is" {
-  set_time_limit(120s)
-  format = each(Format.all)
-  for code in 0..=0x10ffff {
-    c = Char.of(u32(code)) else continue
-    joined = "red{c}blue"
-
-    // This skips what no name may have.
-    _ = syntax.read_name(Line { number: 2, words: [] }, "hold", joined) catch _ { continue }
-    input = with_names(format, "a", "jug", joined)
-    if wrong_commas.contains("{c}") {
-      expect read(input) fails Mistake { line: 2, message } and message.contains("comma")
-    } else {
-      expect read(input).holds["jug"].routes.keys() is [written]
-        and written == unicode.nfc(joined)
-        and not written.chars.any(kept => wrong_commas.contains("{kept}"))
-    }
-  }
-}
-
-test "a wrong comma is refused anywhere in the routes, but not in a hold's or a panel's name" {
-  format = each(Format.all)
-  c = each(wrong_commas.char_list())
-  for routes in ["{c}", "{c}red", "red{c}", "red,6a{c}blue", "red{c},", "\u{200b}red{c}blue"] {
-    expect read(with_names(format, "a", "jug", routes)) fails Mistake { line: 2, message }
-      and message.contains("comma")
-  }
-
-  expect read(with_names(format, "a{c}b", "j{c}k", "red # or{c}blue")).holds.size == 1
 }

@@ -1,4 +1,6 @@
 import unicode
+import server/scenarios { CommandResult, run_command }
+import ./main { with_tool }
 
 fn numbered(input: [u8]) -> List<Text> {
   var seen = List<Text>()
@@ -46,4 +48,14 @@ test "whatever the character, no line is hidden and only spaces and tabs separat
       expect numbered("a{c}#b") == [if c is ' ' | '\t' { "1:a" } else { "1:a{c}#b" }]
     }
   }
+}
+
+test "a hold after a comment and an unusual line break isn't quietly lost" with scenarios {
+  with_tool(() => {
+    input = "panel a at 0,0 size 1x1\n# the red route\u{2028}hold jug on a at 0,0 facing N\n"
+    expect run_command("to-grids", input: input) == CommandResult {
+      exit_code: 1,
+      stderr: "<stdin>:2: lines have to end with LF or CR LF, not U+2028\n",
+    }
+  })
 }

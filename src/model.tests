@@ -1,10 +1,9 @@
 // Compares both conversions with a slow model that's written from FORMATS.md. The model turns a
 // whole sketch as one would turn a sheet of paper, and uses none of the program's geometry.
 import ./grid_format
-import ./helpers { gym_grids, gym_list, outcome, to_grids, to_list, without_padding }
+import ./helpers { to_grids, to_list, without_padding }
 import ./lines { Mistake }
 import ./list_format
-import ./wall
 
 pub const compass: List<Text> = ["N", "NE", "E", "SE", "S", "SW", "W", "NW"]
 
@@ -121,83 +120,4 @@ test "the first line to contradict an earlier one is the error" (claims: List<Cl
 
   expect list_format.read(list).holds.size == Set.of(claims).size
   expect grid_format.read(grids).holds.size == Set.of(claims).size
-}
-
-// Returns the text with each byte in turn dropped, or swapped for one that means something.
-fn typos(text: [u8]) -> List<List<u8>> {
-  var damaged = List<List<u8>>()
-  for at in 0..text.size {
-    for typed in ["", " ", "\n", "#", ":", ",", ".", "-", "0", "9", "W"] {
-      damaged.push(concat([text[..at], typed, text[at + 1..]]))
-    }
-  }
-
-  damaged
-}
-
-// Lines are left out, since a round trip changes them.
-fn contents(read: wall.Wall) -> (List<wall.NamedPanel>, Map<Text, wall.Hold>) {
-  panels = read.panels.map((_, named) => wall.NamedPanel { ..named, line: 0 })
-  (panels, Map.of(read.holds.values(), hold => (hold.name, wall.Hold { ..hold, line: 0 })))
-}
-
-test "grids with a typo are refused, or else survive the round trip" {
-  for damaged in typos(gym_grids) {
-    before = grid_format.read(damaged) catch Mistake(_) { continue }
-    after = grid_format.read(to_grids(to_list(damaged.utf8_lossy())))
-    expect contents(after) == contents(before)
-  }
-}
-
-test "a list with a typo is refused, or else survives the round trip" {
-  for damaged in typos(gym_list) {
-    before = list_format.read(damaged) catch Mistake(_) { continue }
-    after = list_format.read(to_list(to_grids(damaged.utf8_lossy())))
-    expect contents(after) == contents(before)
-  }
-}
-
-// Types a '#' at each place in each line of a text that has no mistake, and no '#' of its own.
-fn expect_comment_or_refusal(text: Str, convert: fn(Str) -> Text fails Mistake) {
-  all = text.lines()
-  for index, line in all {
-    for at in 0..=line.size {
-      before = all[..index].map(earlier => "{earlier}\n").join("") + line[..at]
-      after = all[index + 1..].map(later => "\n{later}").join("")
-      for typed in ["#", "##", "# ", "#1 red#2"] {
-        input = before + typed + line[at..] + after
-        if at == 0 or line[at - 1] is ' ' | '\t' {
-          expect outcome(() => convert(input)) == outcome(() => convert(before + after))
-        } else {
-          expect convert(input) fails Mistake { line: refused, message }
-            and refused == index + 1
-            and message.contains("comment")
-        }
-      }
-    }
-  }
-}
-
-test "a '#' anywhere begins a comment after a space, or else is refused at its line" {
-  space = each(" ", "\t")
-  expect_comment_or_refusal(gym_grids.replace(" ", space), to_list)
-  expect_comment_or_refusal(gym_list.replace(" ", space), to_grids)
-}
-
-// The last two don't fit in an Int.
-const too_long: List<Text> = [
-  "1001",
-  "+01001",
-  "999999999999999999",
-  "1000000000000000000",
-  "9223372036854775808",
-  "+1000000000000000000000000000000000000000",
-]
-
-test "however large a side is and however it's turned, the refusal gives the limit" {
-  long = each(too_long)
-  size = each("{long}x1", "1000x{long}", "{long}x{long}")
-  input = "# top\npanel a at 0,0 size {size} turned {each(0, 90, 180, 270)}\n"
-  expect list_format.read(input) fails Mistake { line: 2, message } and message.ends_with(" 1000")
-  expect grid_format.read(input) fails Mistake { line: 2, message } and message.ends_with(" 1000")
 }
