@@ -2,8 +2,8 @@
 // how they were planned, and expects each step to be possible when it gets there.
 import server/scenarios { CommandResult, run_command }
 import ./crowded { Board, Hole, Model, names }
+import ./helpers { compass }
 import ./main { with_tool }
-import ./model { compass }
 import ./reset_model { Week, printed_route_steps, printed_steps, stays }
 
 // A hold is bolted to its panel, so this doesn't change when the panel is moved or turned.

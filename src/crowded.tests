@@ -1,9 +1,9 @@
 // Builds walls in a space so small that turned panels touch and overlap, and holds clash. A slow
 // model, written from FORMATS.md, says which lines are refused and what the rest convert to.
 import random
-import ./helpers { to_grids, to_list, without_padding }
+import ./helpers { Heading, UpToThree, compass, to_grids, to_list, without_padding }
+import ./layout { Format }
 import ./lines { Mistake }
-import ./model { Heading, UpToThree, compass }
 
 // These are in the order of their code points. Several look like the formats' own words.
 pub const names: List<Text> = [
@@ -29,15 +29,14 @@ pub data Board { name: Name, x: Near, y: Near, columns: Side, rows: Side, turns:
 // A hold as it's sketched. The routes come in any order, and may repeat.
 data Grip { name: Name, spot: u8, heading: Heading, routes: [Name?; 4] }
 
-// A u8 picks one of the boards or the holds that are on the wall so far.
-pub type Step =
+// Something that's written at the end of a layout. A u8 picks one of the boards or the holds that
+// are on the wall so far.
+pub type Addition =
   | mount(Board)
   | mount_again(u8)
   | bolt_on(u8, Grip)
   | share(u8, [Name?; 4])
   | twist(u8, Heading)
-
-pub type Format = grids | list
 
 // One bolt hole, both in the sketch and on the wall.
 pub data Hole { column: Int, row: Int, x: Int, y: Int }
@@ -180,8 +179,8 @@ pub fn pick<T: Copy>(items: [T], number: u8) -> T? {
 
 pub fn given(routes: [Name?; 4]) -> List<Name> { routes.filter_map(route => route) }
 
-pub fn Model.take_step(edit self, step: Step) {
-  match step {
+pub fn Model.add(edit self, addition: Addition) {
+  match addition {
     :mount(board) => @mount(board)
     :mount_again(number) => if pick(@boards, number) is some(earlier) { @mount(earlier.board) }
     :bolt_on(number, Grip { name, spot, heading, routes }) => {
@@ -198,10 +197,10 @@ pub fn Model.take_step(edit self, step: Step) {
   }
 }
 
-// A step that's refused is left out, so the wall goes on filling up.
-pub fn built(format: Format, steps: [Step]) -> Model {
+// An addition that's refused is left out, so the wall goes on filling up.
+pub fn built(format: Format, additions: [Addition]) -> Model {
   var model = Model { format }
-  for step in steps { model.take_step(step) }
+  for addition in additions { model.add(addition) }
   model
 }
 
@@ -221,20 +220,20 @@ pub fn Model.written(self, format: Format) -> Text {
   @boards.map(mounted => @section(format, mounted.board)).join("\n")
 }
 
-test "crowded sketches are refused or converted as the model says" (steps: [Step; 50]) {
-  model = built(:grids, steps)
+test "crowded sketches are refused or converted as the model says" (additions: [Addition; 50]) {
+  model = built(:grids, additions)
   expect to_list(model.input) == model.written(:list)
   expect to_list(model.written(:grids)) == model.written(:list)
 }
 
-test "a crowded list is refused or converted as the model says" (steps: [Step; 50]) {
-  model = built(:list, steps)
+test "a crowded list is refused or converted as the model says" (additions: [Addition; 50]) {
+  model = built(:list, additions)
   expect without_padding(to_grids(model.input)) == without_padding(model.written(:grids))
   expect to_list(to_grids(model.input)) == model.written(:list)
 }
 
-test "the order of a list's hold lines makes no difference" (steps: [Step; 50], seed: u64) {
-  input = built(:list, steps).input
+test "the order of a list's hold lines makes no difference" (additions: [Addition; 50], seed: u64) {
+  input = built(:list, additions).input
   panel_lines = input.lines().filter(line => line.starts_with("panel"))
   var hold_lines = input.lines().filter(line => line.starts_with("hold")), rng = random.new(seed)
   rng.shuffle(edit hold_lines)

@@ -38,3 +38,9 @@ pub fn outcome(make: fn() -> Text fails Mistake) -> Text {
 pub fn without_padding(text: Str) -> List<Text> {
   text.lines().map(line => line.words().list().join(" "))
 }
+
+// The models have their own directions and turns, so that they use none of the program's geometry.
+pub const compass: List<Text> = ["N", "NE", "E", "SE", "S", "SW", "W", "NW"]
+
+pub type UpToThree = Int where 0 <= it <= 3
+pub type Heading = Int where 0 <= it <= 7

@@ -1,14 +1,10 @@
 // Compares both conversions with a slow model that's written from FORMATS.md. The model turns a
 // whole sketch as one would turn a sheet of paper, and uses none of the program's geometry.
 import ./grid_format
-import ./helpers { to_grids, to_list, without_padding }
+import ./helpers { Heading, UpToThree, compass, to_grids, to_list, without_padding }
 import ./lines { Mistake }
 import ./list_format
 
-pub const compass: List<Text> = ["N", "NE", "E", "SE", "S", "SW", "W", "NW"]
-
-pub type UpToThree = Int where 0 <= it <= 3
-pub type Heading = Int where 0 <= it <= 7
 data Grip { heading: Heading, is_blue: Bool, is_red: Bool }
 
 // A panel's sketch is the top left part of `grips`.

@@ -1,11 +1,10 @@
 // Compares resets of crowded walls with a slow model that's written from FORMATS.md.
 import ./crowded {
-  Board, Bolted, Format, Model, Mounted, Name, Near, Side, Step, built, given, names, pick,
+  Addition, Board, Bolted, Model, Mounted, Name, Near, Side, built, given, names, pick,
 }
-import ./helpers { steps_text }
-import ./layout
-import ./model { Heading, UpToThree, compass }
-import ./reset
+import ./helpers { Heading, UpToThree, compass, steps_text }
+import ./layout { Format }
+import ./reset { Step }
 import ./route_reset
 import ./warnings
 
@@ -16,11 +15,11 @@ type HoldChange = removed | moved(board: u8, hole: u8) | changed(Heading?, [Name
 // NEW is made from OLD, since unrelated walls would seldom have a hold that stays.
 pub data Week {
   formats: (Format, Format),
-  first_steps: [Step; 40],
+  first_additions: [Addition; 40],
   board_changes: [BoardChange?; 11],
   hold_changes: [HoldChange?; 11],
   is_reordered: Bool,
-  last_steps: [Step; 8],
+  last_additions: [Addition; 8],
 }
 
 fn changed_board(board: Board, change: BoardChange?) -> Board? {
@@ -52,7 +51,7 @@ fn changed_hold(hold: Bolted, change: HoldChange?, boards: [Board]) -> Bolted? {
 }
 
 pub fn Week.walls(self) -> (Model, Model) {
-  before = built(@formats.0, @first_steps)
+  before = built(@formats.0, @first_additions)
   var after = Model { format: @formats.1 }
   for Mounted { board, .. } in if @is_reordered {
     before.boards.reversed()
@@ -67,21 +66,21 @@ pub fn Week.walls(self) -> (Model, Model) {
     if changed_hold(hold, @hold_changes[hold.name], boards) is some(new) { after.bolt_on(new) }
   }
 
-  for step in @last_steps { after.take_step(step) }
+  for addition in @last_additions { after.add(addition) }
   (before, after)
 }
 
 // Most weeks move a panel, and then no route can be reset by itself.
 pub fn Week.with_same_panels(self) -> Week {
   var week = Week { ..self, board_changes: [none; 11] }
-  for edit step in week.last_steps {
-    if step is :mount(board) { step = :mount_again(u8(board.name)) }
+  for edit addition in week.last_additions {
+    if addition is :mount(board) { addition = :mount_again(u8(board.name)) }
   }
 
   week
 }
 
-fn printed(steps: [reset.Step]) -> List<Text> { steps_text(steps).lines().map(line => "{line}") }
+fn printed(steps: [Step]) -> List<Text> { steps_text(steps).lines().map(line => "{line}") }
 
 pub fn printed_steps(before: Model, after: Model) -> List<Text> {
   printed(reset.plan(layout.read(before.input), layout.read(after.input)))
