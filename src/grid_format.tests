@@ -43,6 +43,12 @@ test "a clash between two sketches points to the later row" {
   expect error_of(first + ". jug:N:blue") == "4: hold 'jug' is at 1,0 here, but at 0,0 on line 2"
 }
 
+test "blank lines and comments count in the number of a clash's line" {
+  header = "panel a at 0,0 size 3x1\n"
+  expect error_of("{header}jug:N:red . .\n\n# blue\n{header}crimp:N:blue . .\n")
+    == "6: hold 'crimp' claims the bolt at 0,0, which 'jug' has (line 2)"
+}
+
 test "a blank in a name doesn't turn one shared hold into two" {
   header = "panel a at 0,0 size 2x1\n"
   expect error_of(header + "jug:N:red .\n" + header + ". jug\u{2800}:N:blue")

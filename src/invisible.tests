@@ -21,6 +21,15 @@ test "a message names the invisible character that makes it look false" with sce
   })
 }
 
+test "the first invisible character is named, even if the mistake is a later one" with scenarios {
+  with_tool(() => {
+    input = "panel a at 0,0 size 3x1\nhold j\u{200b} on a at 0,0 facing N routes re\u{a0}d\n"
+    message = "the route name 're\u{a0}d' can't contain U+00A0{invisible_note("U+200B")}"
+    expect run_command("to-grids", input: input)
+      == CommandResult { exit_code: 1, stderr: "<stdin>:2: {message}\n" }
+  })
+}
+
 const invisibles = "\u{0}\u{1b}\u{a0}\u{200b}\u{2800}\u{3000}\u{feff}\u{e0001}"
 const line_breaks = "\r\u{b}\u{c}\u{85}\u{2028}\u{2029}"
 

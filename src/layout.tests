@@ -18,6 +18,14 @@ test "only a whole first word counts" {
   expect format_of("{each("panel:N", "panels", "panel#1", "\u{c}")}\nhold") == :grids
 }
 
+test "a line that's going to be refused still has a first word" {
+  rest = each(concat([[0xff]]), concat(["a\rb"]))
+  expect format_of(concat(["hold ", rest, "\n."])) == :list
+  expect format_of(concat(["hold", rest, "\nhold"])) == :grids
+  expect format_of(concat([rest, " hold\nhold"])) == :grids
+  expect format_of("hold\r\r\n") == :grids
+}
+
 test "comments, spacing, CR LF and a byte-order mark don't hide the format" {
   start = each("", "\u{feff}") + each("", "# . .\n", "\t#hold\r\n\r\n", " panel\ta\r\npanel\r\n")
   end = each("", "\r", "\r\n", "\t# .\n", " x")

@@ -31,6 +31,25 @@ test "a list is merged, grouped by panel and sorted" {
     """
 }
 
+test "a turned panel, a bare one and a hold that's given twice are drawn" {
+  input = """
+    panel c at -1,2 size 3x2 turned 270
+    panel bare at +007,0 size 02x1
+    hold pinch on c at 0,4 facing NE
+    hold jug on c at -1,2 facing W routes red
+    hold jug on c at -1,2 facing W routes blue
+    """
+  expect to_grids(input) == """
+    panel c at -1,2 size 3x2 turned 270
+    jug:N:blue,red  .  .
+    .               .  pinch:SE
+
+    panel bare at 7,0 size 2x1 turned 0
+    .  .
+
+    """
+}
+
 test "an empty list is an empty wall" { expect list_text(read("# nothing yet\n")) == "" }
 
 test "a clash points to its line, and names the earlier one" {
@@ -44,6 +63,12 @@ test "a clash points to its line, and names the earlier one" {
     == "3: panel 'slab' has other details on line 1"
   expect error_on_line_3("panel roof at 1,2 size 5x5")
     == "3: panel 'roof' overlaps panel 'slab' (line 1), which covers 0,0 to 1,2"
+}
+
+test "a panel is in the way of others as it's mounted, and not as it's sketched" {
+  input = "panel a at 0,0 size 3x1 turned 90\npanel b at 1,0 size 1x1\npanel c at 0,2 size 1x1\n"
+  expect outcome(() => to_grids(input))
+    == "3: panel 'c' overlaps panel 'a' (line 1), which covers 0,0 to 0,2"
 }
 
 test "a hold has to be on its panel, as that's mounted" {

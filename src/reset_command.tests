@@ -23,6 +23,22 @@ test "a reset reads either format, from files or standard input" with scenarios 
   })
 }
 
+test "a reset tells and reads both formats through marks, comments, tabs and CRs" with scenarios {
+  with_tool(() => {
+    scenarios.write_file(
+      "old",
+      "\u{feff}# . . .\r\n\r\n panel\ta at 0,0 size 3x1\r\n"
+        + "\thold\tj on a at 0,0 facing N routes red\r",
+    )
+    scenarios.write_file(
+      "new",
+      "\u{feff}panel a at 0,0 size 3x1\r\n\t#hold\u{a0}on\r\nj:E:red\thold:S . # new\r\n",
+    )
+    expect run_command("reset old new")
+      == CommandResult { stdout: "turn j on a at 0,0 facing E\nset hold on a at 1,0 facing S\n" }
+  })
+}
+
 test "a reset reports a mistake as a conversion does, and OLD's first" with scenarios {
   with_tool(() => {
     short = "panel a at 0,0 size 2x1\nx:N\n"
@@ -119,6 +135,15 @@ test "a route's name may begin with a dash, or have its accent typed apart" with
       == CommandResult { stdout: "strip x on a at 0,0\n" }
     expect run_command("reset --route rose\u{301} old -", input: bare)
       == CommandResult { stdout: "strip y on a at 1,0\n" }
+  })
+}
+
+test "an unknown route is named as it was typed" with scenarios {
+  with_tool(() => {
+    expect reset_row("rose\u{301}", "j:N:red . .", "j:N:red . .") == CommandResult {
+      exit_code: 2,
+      stderr: "climbwall: no hold in OLD or NEW has the route 'rose\u{301}'\n",
+    }
   })
 }
 

@@ -25,6 +25,12 @@ test "the route's own name isn't warned of, however its accent is typed" with sc
         stdout: "strip j on a at 0,0\nstrip k on a at 1,0\n",
         stderr: "warning: taking down k affects blue\n",
       }
+
+    expect reset_row("rose\u{301}", "j:N:ros\u{e9},white k:N:white .", ". k:E:white .")
+      == CommandResult {
+        stdout: "strip j on a at 0,0\n",
+        stderr: "warning: taking down j affects white\n",
+      }
   })
 }
 
