@@ -1,4 +1,5 @@
 // Splits input into numbered lines of words, so that every mistake can point to its line.
+// `raw_lines` says what a line is, and `find_word` what a word and a comment are.
 
 pub data Mistake { line: Int, message: Text }
 
@@ -21,14 +22,98 @@ pub fn Line.check_no_hash(self) {
 // Names a character that can't be seen in a message.
 pub fn code_point_text(c: Char) -> Text { "U+{Int(c).hex(4).upper_ascii()}" }
 
+type RawLines { parts: ByteParts }
+
+RawLines is Iterator {
+  fn next(edit self) -> [u8]? {
+    part = try @parts.next()
+    part.strip_suffix("\r") else part
+  }
+}
+
+// Returns each line's bytes. Its LF, its closing CR and the input's byte-order mark are left out.
+fn raw_lines(input: [u8]) -> RawLines {
+  RawLines { parts: (input.strip_prefix("\u{feff}") else input).split('\n') }
+}
+
+fn is_gap(byte: u8) -> Bool { byte is ' ' | '\t' }
+
+// The claims use std's `word_list`, which would also split a line at any of these.
+spec fn has_no_break(bytes: [u8]) -> Bool {
+  every byte in bytes { byte is not '\n' | '\r' | '\u{c}' }
+}
+
+// Returns where the first word starts and ends, or none if there's no word before a comment. This
+// takes bytes, since even a line that isn't UTF-8 can tell a file's format.
+fn find_word(bytes: [u8]) -> (Int, Int)? {
+  claim if has_no_break(bytes) {
+    all = bytes.word_list()
+    if result is some((start, end)) {
+      all == [bytes[start..end]] + bytes[end..].word_list() and bytes[start] != '#'
+    } else {
+      all.is_empty() or all[0].starts_with("#")
+    }
+  }
+
+  start = try bytes.find_where(byte => not is_gap(byte))
+  if bytes[start] == '#' { return none }
+  size = bytes[start..].find_where(is_gap) else bytes.size - start
+  (start, start + size)
+}
+
+// Returns a line's words, without its comment.
+fn words_of(line: Str) -> List<Str> {
+  claim if has_no_break(line) {
+    all = line.bytes.word_list()
+    result.map(word => word.bytes)
+      == all[..all.find_where(word => word.starts_with("#")) else all.size]
+  }
+
+  var words = List<Str>(), rest = line
+  while find_word(rest) is some((start, end)) {
+    invariant if has_no_break(line) {
+      has_no_break(rest)
+        and (every word in words { not word.starts_with("#") })
+        and words.map(kept => kept.bytes) + rest.bytes.word_list() == line.bytes.word_list()
+    }
+
+    words.push(rest[start..end])
+    rest = rest[end..]
+  }
+
+  words
+}
+
 // An editor may show any of these as the end of a line. If one were let through, a comment before
 // it would hide what looks like the next line.
 fn is_other_line_break(c: Char) -> Bool {
   c is '\r' | '\u{b}' | '\u{c}' | '\u{85}' | '\u{2028}' | '\u{2029}'
 }
 
+fn check_no_other_break(number: Int, text: Str) {
+  proved require not text.has('\n')
+  claim if succeeds { has_no_break(text) }
+  claim if fails mistake { mistake.line == number }
+
+  // Most lines are printable ASCII, which is quicker to check than to decode.
+  if text.bytes.all(byte => byte is ' '..='~') { return }
+
+  proof each_ascii_byte_is_a_char(text)
+  c = text.chars.first_where(is_other_line_break) else return
+  shown = if c == '\r' { "CR alone" } else { code_point_text(c) }
+  fail Mistake { line: number, message: "lines have to end with LF or CR LF, not {shown}" }
+}
+
+proof fn each_ascii_byte_is_a_char(text: Str) {
+  claim every at in 0..text.size { text[at] >= 128 or utf8_chars(text).has(Int(text[at])) } by {
+    if text[at] < 128 { utf8_chars_cut(text, at) }
+  }
+}
+
 // Returns the words before any comment, or none if there are none.
 fn split_line(number: Int, bytes: [u8]) -> Line? {
+  proved require not bytes.has('\n')
+
   // Only whole words are dropped, from the first one that begins with '#'.
   claim if succeeds {
     all = bytes.word_list()
@@ -43,20 +128,8 @@ fn split_line(number: Int, bytes: [u8]) -> Line? {
   claim if fails mistake { mistake.line == number }
 
   text = bytes.utf8() else fail Mistake { line: number, message: "the line isn't UTF-8" }
-  for c in text.trim_suffix("\r").chars {
-    if not is_other_line_break(c) { continue }
-    shown = if c == '\r' { "CR alone" } else { code_point_text(c) }
-    fail Mistake { line: number, message: "lines have to end with LF or CR LF, not {shown}" }
-  }
-
-  var words = List<Str>()
-  for word in text.words() {
-    invariant words.map(kept => kept.bytes) + _rest.remaining() == bytes.word_list()
-
-    if word.starts_with("#") { break }
-    words.push(word)
-  }
-
+  check_no_other_break(number, text)
+  words = words_of(text)
   if words.is_empty() { none } else { Line { number, words } }
 }
 
@@ -65,7 +138,9 @@ pub fn each_line<E>(input: [u8], handle: fn(Line) fails E | Mistake) {
   // Each line is split once, in order, and its number is its place in the input.
   spec all = (input.strip_prefix("\u{feff}") else input).parts('\n')
   claim before split_line(number, bytes) {
-    number == split_line.calls.size + 1 and all.get(number - 1) == bytes
+    number == split_line.calls.size + 1
+      and all.get(number - 1) is some(part)
+      and bytes == (part.strip_suffix("\r") else part)
   }
 
   claim if succeeds {
@@ -73,39 +148,28 @@ pub fn each_line<E>(input: [u8], handle: fn(Line) fails E | Mistake) {
   }
 
   var number = 0
-  for bytes in (input.strip_prefix("\u{feff}") else input).split('\n') {
+  for bytes in raw_lines(input) {
     number += 1
     if split_line(number, bytes) is some(line) { handle(line) }
   }
 }
 
-const word_gaps = ascii_set(" \t")
-
-// Returns none if the line has no words before its comment.
-fn first_word(bytes: [u8]) -> [u8]? {
-  line = bytes.strip_suffix("\r") else bytes
-  rest = line[line.skip(0, word_gaps)..]
-  if rest.is_empty() or rest.starts_with("#") { return none }
-  rest[..rest.find_in(word_gaps) else rest.size]
-}
-
 // Returns the earliest word that begins a line and is wanted. Unlike `each_line`, this refuses no
 // line, since a mistake that it reported might not be the first one in the input.
 pub fn find_first_word(input: [u8], is_wanted: fn([u8]) -> Bool) -> [u8]? {
-  for bytes in (input.strip_prefix("\u{feff}") else input).split('\n') {
-    if first_word(bytes) is some(word) and is_wanted(word) { return word }
+  for bytes in raw_lines(input) {
+    (start, end) = find_word(bytes) else continue
+    if is_wanted(bytes[start..end]) { return bytes[start..end] }
   }
 
   none
 }
 
-// Returns the first wanted character in a line's words, before any comment. A line break doesn't
-// count, and a line that isn't UTF-8 has no characters.
+// Returns the first wanted character in a line's words. A line break doesn't count, and a line that
+// isn't UTF-8 has no characters.
 pub fn find_char(input: [u8], number: Int, is_wanted: fn(Char) -> Bool) -> Char? {
-  bytes = (input.strip_prefix("\u{feff}") else input).split('\n').get(number - 1)
-    else panic("the input has that line")
-  for word in (try bytes.utf8()).split_in(word_gaps) {
-    if word.starts_with("#") { break }
+  bytes = raw_lines(input).get(number - 1) else panic("the input has that line")
+  for word in words_of(try bytes.utf8()) {
     for c in word.chars {
       if is_wanted(c) and not is_other_line_break(c) { return c }
     }
