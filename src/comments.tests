@@ -66,7 +66,7 @@ fn expect_comment_or_refusal(text: Str, convert: fn(Str) -> Text fails Mistake) 
         if at == 0 or line[at - 1] is ' ' | '\t' {
           expect outcome(() => convert(input)) == outcome(() => convert(before + after))
         } else {
-          expect convert(input) fails Mistake { line: refused, message }
+          expect convert(input) fails Mistake { line: refused, message, .. }
             and refused == index + 1
             and message.contains("comment")
         }

@@ -118,7 +118,7 @@ fn Model.convert(self, input: Str) -> Text {
 
 // The message has to end with the number of one of the earlier lines that are `in_the_way`.
 fn Model.expect_refusal(self, text: Str, line: Int, in_the_way: [Int]) {
-  expect @convert(@input + text) fails Mistake { line: refused, message }
+  expect @convert(@input + text) fails Mistake { line: refused, message, .. }
     and refused == line
     and in_the_way.any(earlier => {
       message.contains("(line {earlier})") or message.ends_with(" on line {earlier}")

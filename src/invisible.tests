@@ -1,8 +1,95 @@
-// Tests that a mistake's message names the first invisible character on its line.
+// Tests that no name has an invisible character, and that a message names the first on its line.
 import server/scenarios { CommandResult, run_command }
 import ./helpers { gym_grids, gym_list }
-import ./lines
+import ./lines { Line }
 import ./main { reset_row, with_tool }
+import ./syntax { read_name }
+
+// These are drawn as nothing, but no property of Unicode's says so.
+const blanks: List<Char> = [
+  '\u{2800}',   // braille pattern blank
+  '\u{fffc}',   // object replacement character
+  '\u{13440}',  // Egyptian hieroglyph mirror horizontally
+  '\u{13441}',  // Egyptian hieroglyph full blank
+  '\u{13442}',  // Egyptian hieroglyph half blank
+  '\u{16fe4}',  // Khitan small script filler
+  '\u{1d159}',  // musical symbol null notehead
+]
+
+fn chars_with(property: Str) -> Set<Int> {
+  ranges = unicode.property_ranges(property) else panic("Unicode has this property")
+  var codes = Set<Int>()
+  for range in ranges.chunks(2) {
+    for code in range[0]..=range[1] { codes.put(code) }
+  }
+
+  codes
+}
+
+fn invisible_chars() -> Set<Int> {
+  var invisible = Set.of(blanks.map(c => Int(c)))
+  for property in ["White_Space", "Control", "Format", "Default_Ignorable_Code_Point"] {
+    invisible.add_all(chars_with(property))
+  }
+
+  // Stet keeps these private-use code points to stand for bytes that aren't UTF-8.
+  invisible.extend(List.filled_by(128, i => 0x10fe80 + i))
+
+  // These are format characters, but they're drawn, as the Arabic number sign is.
+  invisible.difference(chars_with("Prepended_Concatenation_Mark"))
+}
+
+test "a name may have any visible character but a separator, and no invisible one" {
+  invisible = invisible_chars()
+  line = Line { number: 7, words: [] }
+  for code in 0..=0x10ffff {
+    c = Char.of(u32(code)) else continue
+    if invisible.has(code) or c is ':' | ',' | '#' {
+      expect read_name(line, "hold", "e{c}") fails Mistake { line: 7, .. }
+    } else {
+      expect unicode.nfd(read_name(line, "hold", "e{c}")) == unicode.nfd("e{c}")
+    }
+  }
+}
+
+fn explained(input: [u8], line: Int = 1) -> Text {
+  explain(Mistake { line, message: "wrong" }, input)
+}
+
+test "every invisible character is named in a message, but a space, a tab or a line break" {
+  invisible = invisible_chars()
+  for code in 0..=0x10ffff {
+    c = Char.of(u32(code)) else continue
+    is_gap = c is ' ' | '\t'..='\r' | '\u{85}' | '\u{2028}' | '\u{2029}'
+    expect explained("a{c}b")
+      == if invisible.has(code) and not is_gap {
+        "wrong (this line has an invisible U+{code.hex(4).upper_ascii()})"
+      } else {
+        "wrong"
+      }
+  }
+}
+
+test "only the reported line counts, up to its comment" {
+  named = "wrong (this line has an invisible U+00A0)"
+  expect explained("\u{200b}\n\na\u{a0}\u{200b}\r\n\u{200b}", 3) == named
+  expect explained(each("\u{a0}# a", "a#b \u{a0}", "a\r#\u{a0}", "a\u{c}#\u{a0}")) == named
+  expect explained(each("a #\u{a0}", "a\t# \u{a0}", "\u{feff}#\u{a0}", "a\n\u{a0}")) == "wrong"
+  expect explained(concat(["\u{a0} # ", [0xff]])) == "wrong"
+}
+
+test "only the input's opening byte-order mark doesn't count" {
+  named = "wrong (this line has an invisible U+FEFF)"
+  expect explained("\u{feff}a") == "wrong"
+  expect explained("\u{feff}\u{feff}a") == named
+  expect explained("\u{feff}a\n\u{feff}# b", 2) == named
+}
+
+test "a character that the message already names isn't named twice" {
+  expect read_name(Line { number: 1, words: [] }, "hold", "a\u{a0}") fails mistake
+    and explain(mistake, "a\u{a0}:N") == "the hold name 'a\u{a0}' can't contain U+00A0"
+    and explain(mistake, "\u{200b} a\u{a0}:N").ends_with("invisible U+200B)")
+}
 
 fn invisible_note(code: Str) -> Text { " (this line has an invisible {code})" }
 
@@ -30,6 +117,7 @@ test "the first invisible character is named, even if the mistake is a later one
   })
 }
 
+// A model of the rule, for a few characters of each kind.
 const invisibles = "\u{0}\u{1b}\u{a0}\u{200b}\u{2800}\u{3000}\u{feff}\u{e0001}"
 const line_breaks = "\r\u{b}\u{c}\u{85}\u{2028}\u{2029}"
 

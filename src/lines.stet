@@ -1,7 +1,11 @@
 // Splits input into numbered lines of words, so that every mistake can point to its line.
 // `raw_lines` says what a line is, and `find_word` what a word and a comment are.
 
-pub data Mistake { line: Int, message: Text }
+pub data Mistake {
+  line: Int,
+  message: Text,
+  named_char: Char? = none,  // a name's refused character, which the message names already
+}
 
 pub data Line { number: Int, words: List<Str> }
 
@@ -86,7 +90,7 @@ fn words_of(line: Str) -> List<Str> {
 
 // An editor may show any of these as the end of a line. If one were let through, a comment before
 // it would hide what looks like the next line.
-fn is_other_line_break(c: Char) -> Bool {
+pub fn is_other_line_break(c: Char) -> Bool {
   c is '\r' | '\u{b}' | '\u{c}' | '\u{85}' | '\u{2028}' | '\u{2029}'
 }
 
@@ -165,15 +169,8 @@ pub fn find_first_word(input: [u8], is_wanted: fn([u8]) -> Bool) -> [u8]? {
   none
 }
 
-// Returns the first wanted character in a line's words. A line break doesn't count, and a line that
-// isn't UTF-8 has no characters.
-pub fn find_char(input: [u8], number: Int, is_wanted: fn(Char) -> Bool) -> Char? {
+// Returns the words on a line that has a mistake. One that isn't UTF-8 has none.
+pub fn words_on_line(input: [u8], number: Int) -> List<Str> {
   bytes = raw_lines(input).get(number - 1) else panic("the input has that line")
-  for word in words_of(try bytes.utf8()) {
-    for c in word.chars {
-      if is_wanted(c) and not is_other_line_break(c) { return c }
-    }
-  }
-
-  none
+  if bytes.utf8() is some(text) { words_of(text) } else { [] }
 }

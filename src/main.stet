@@ -3,13 +3,13 @@ import cli
 import io
 import system
 import ./grid_format
+import ./invisible
 import ./layout { Format }
 import ./lines { Mistake }
 import ./list_format
 import ./reset
 import ./route_reset { Refusal }
 import ./step_format
-import ./syntax
 import ./warnings { Warning }
 
 // Converts grids of climbing wall panels to a list of hold placements, and back, and plans resets.
@@ -66,7 +66,7 @@ fn convert(from: Format, input: [u8]) {
 // Uses the FILE:LINE form that editors can jump to.
 fn report_mistake(file: cli.File?, input: [u8], mistake: Mistake) -> u8 {
   source = file?.text() else "<stdin>"
-  io.report(1, system.unquoted_line("{source}:{mistake.line}: {syntax.explain(mistake, input)}"))
+  io.report(1, system.unquoted_line("{source}:{mistake.line}: {invisible.explain(mistake, input)}"))
 }
 
 fn report_refusal(refusal: Refusal) -> u8 {

@@ -1,30 +1,11 @@
 // Reads and writes the parts that both formats share: names, directions, routes and panel lines.
 import unicode
 import ./geometry { Bolt, Coordinate, Direction, Length, Panel, Turn, max_length }
+import ./invisible { is_invisible }
 import ./lines { Line, Mistake }
 import ./wall { NamedPanel }
 
-// These are drawn as nothing, though Unicode doesn't count them as spaces or as ignorable.
-fn is_other_blank(c: Char) -> Bool {
-  c is '\u{2800}' | '\u{fff9}'..='\u{fffc}' | '\u{13430}'..='\u{13442}' | '\u{16fe4}' | '\u{1d159}'
-}
-
-fn is_invisible(c: Char) -> Bool {
-  c.is_space() or c.is_unsafe_to_print() or unicode.is_default_ignorable(c) or is_other_blank(c)
-}
-
 fn is_name_char(c: Char) -> Bool { not (c is ':' | ',' | '#' or is_invisible(c)) }
-
-// Returns the message for a mistake in this input. Any message can look false if its line has a
-// character that can't be seen, so this adds the first one.
-pub fn explain(mistake: Mistake, input: [u8]) -> Text {
-  c = lines.find_char(input, mistake.line, is_invisible) else return mistake.message
-  code = lines.code_point_text(c)
-
-  // `read_name` may have named it already.
-  if mistake.message.ends_with(code) { return mistake.message }
-  "{mistake.message} (this line has an invisible {code})"
-}
 
 // These look like the comma between two routes, or are typed for it. U+037E is written back as ';'.
 fn is_wrong_comma(c: Char) -> Bool { c is ';' | '\u{37e}' | '\u{ff0c}' | '\u{ff1b}' | '\u{3001}' }
@@ -40,7 +21,8 @@ pub fn read_name(line: Line, kind: Str, word: Str) -> Text {
   if word.is_empty() { fail line.mistake("a {kind}'s name is missing") }
   for c in word.chars {
     if is_name_char(c) { continue }
-    fail line.mistake("the {kind} name '{word}' can't contain {char_text(c)}")
+    message = "the {kind} name '{word}' can't contain {char_text(c)}"
+    fail Mistake { line: line.number, message, named_char: c }
   }
 
   // Names that differ only in how an accent was typed look the same, so they have to be the same.

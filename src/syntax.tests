@@ -82,8 +82,10 @@ test "however large a side is and however it's turned, the refusal gives the lim
   long = each(too_long)
   size = each("{long}x1", "1000x{long}", "{long}x{long}")
   input = "# top\npanel a at 0,0 size {size} turned {each(0, 90, 180, 270)}\n"
-  expect list_format.read(input) fails Mistake { line: 2, message } and message.ends_with(" 1000")
-  expect grid_format.read(input) fails Mistake { line: 2, message } and message.ends_with(" 1000")
+  expect list_format.read(input) fails Mistake { line: 2, message, .. }
+    and message.ends_with(" 1000")
+  expect grid_format.read(input) fails Mistake { line: 2, message, .. }
+    and message.ends_with(" 1000")
 }
 
 test "routes are sorted, and each is kept once however its accents were typed" {
@@ -118,7 +120,7 @@ test "whatever character joins two routes, a wrong comma is refused, and no othe
     _ = read_name(Line { number: 2, words: [] }, "hold", joined) catch _ { continue }
     input = with_names(format, "a", "jug", joined)
     if wrong_commas.contains("{c}") {
-      expect layout.read(input) fails Mistake { line: 2, message } and message.contains("comma")
+      expect layout.read(input) fails Mistake { line: 2, message, .. } and message.contains("comma")
     } else {
       expect layout.read(input).holds["jug"].routes.keys() is [written]
         and written == unicode.nfc(joined)
@@ -131,8 +133,11 @@ test "a wrong comma is refused anywhere in the routes, but not in a hold's or a 
   format = each(Format.all)
   c = each(wrong_commas.char_list())
   for routes in ["{c}", "{c}red", "red{c}", "red,6a{c}blue", "red{c},", "\u{200b}red{c}blue"] {
-    expect layout.read(with_names(format, "a", "jug", routes)) fails Mistake { line: 2, message }
-      and message.contains("comma")
+    expect layout.read(with_names(format, "a", "jug", routes)) fails Mistake {
+      line: 2,
+      message,
+      ..,
+    } and message.contains("comma")
   }
 
   expect layout.read(with_names(format, "a{c}b", "j{c}k", "red # or{c}blue")).holds.size == 1
@@ -169,93 +174,7 @@ test "whatever its characters, a name that's accepted can be written and read ag
   }
 }
 
-// These are drawn as nothing, but no property of Unicode's says so.
-const blanks: List<Char> = [
-  '\u{2800}',   // braille pattern blank
-  '\u{fffc}',   // object replacement character
-  '\u{13440}',  // Egyptian hieroglyph mirror horizontally
-  '\u{13441}',  // Egyptian hieroglyph full blank
-  '\u{13442}',  // Egyptian hieroglyph half blank
-  '\u{16fe4}',  // Khitan small script filler
-  '\u{1d159}',  // musical symbol null notehead
-]
-
-fn chars_with(property: Str) -> Set<Int> {
-  ranges = unicode.property_ranges(property) else panic("Unicode has this property")
-  var codes = Set<Int>()
-  for range in ranges.chunks(2) {
-    for code in range[0]..=range[1] { codes.put(code) }
-  }
-
-  codes
-}
-
-fn invisible_chars() -> Set<Int> {
-  var invisible = Set.of(blanks.map(c => Int(c)))
-  for property in ["White_Space", "Control", "Format", "Default_Ignorable_Code_Point"] {
-    invisible.add_all(chars_with(property))
-  }
-
-  // Stet keeps these private-use code points to stand for bytes that aren't UTF-8.
-  invisible.extend(List.filled_by(128, i => 0x10fe80 + i))
-
-  // These are format characters, but they're drawn, as the Arabic number sign is.
-  invisible.difference(chars_with("Prepended_Concatenation_Mark"))
-}
-
-test "a name may have any visible character but a separator, and no invisible one" {
-  invisible = invisible_chars()
-  line = line_of("")
-  for code in 0..=0x10ffff {
-    c = Char.of(u32(code)) else continue
-    if invisible.has(code) or c is ':' | ',' | '#' {
-      expect read_name(line, "hold", "e{c}") fails lines.Mistake { line: 7, .. }
-    } else {
-      expect unicode.nfd(read_name(line, "hold", "e{c}")) == unicode.nfd("e{c}")
-    }
-  }
-}
-
 test "a name may be in any script" {
   name = each("jug_1", "6a+", "gr\u{fc}n", "зацеп", "قبضة", "पकड़", "岩", "🧗")
   expect read_name(line_of(""), "hold", name) == name
-}
-
-fn explained(input: [u8], line: Int = 1) -> Text {
-  explain(Mistake { line, message: "wrong" }, input)
-}
-
-test "every invisible character is named in a message, but a space, a tab or a line break" {
-  invisible = invisible_chars()
-  for code in 0..=0x10ffff {
-    c = Char.of(u32(code)) else continue
-    is_gap = c is ' ' | '\t'..='\r' | '\u{85}' | '\u{2028}' | '\u{2029}'
-    expect explained("a{c}b")
-      == if invisible.has(code) and not is_gap {
-        "wrong (this line has an invisible U+{code.hex(4).upper_ascii()})"
-      } else {
-        "wrong"
-      }
-  }
-}
-
-test "only the reported line counts, up to its comment" {
-  named = "wrong (this line has an invisible U+00A0)"
-  expect explained("\u{200b}\n\na\u{a0}\u{200b}\r\n\u{200b}", 3) == named
-  expect explained(each("\u{a0}# a", "a#b \u{a0}", "a\r#\u{a0}", "a\u{c}#\u{a0}")) == named
-  expect explained(each("a #\u{a0}", "a\t# \u{a0}", "\u{feff}#\u{a0}", "a\n\u{a0}")) == "wrong"
-  expect explained(concat(["\u{a0} # ", [0xff]])) == "wrong"
-}
-
-test "only the input's opening byte-order mark doesn't count" {
-  named = "wrong (this line has an invisible U+FEFF)"
-  expect explained("\u{feff}a") == "wrong"
-  expect explained("\u{feff}\u{feff}a") == named
-  expect explained("\u{feff}a\n\u{feff}# b", 2) == named
-}
-
-test "a character that the message already names isn't named twice" {
-  mistake = Mistake { line: 1, message: "the hold name 'a\u{a0}' can't contain U+00A0" }
-  expect explain(mistake, "a\u{a0}:N") == mistake.message
-  expect explain(mistake, "\u{200b} a\u{a0}:N").ends_with("invisible U+200B)")
 }
