@@ -8,6 +8,7 @@ import ./layout { Format }
 import ./lines { Mistake }
 import ./list_format
 import ./reset
+import ./route_name { RouteName }
 import ./route_reset { Refusal }
 import ./step_format
 import ./warnings { Warning }
@@ -104,7 +105,7 @@ fn run_conversion(from: Format, file: cli.File?) -> u8 {
   0
 }
 
-fn run_reset(old_file: cli.File?, new_file: cli.File?, route: cli.AnyText?) -> u8 {
+fn run_reset(old_file: cli.File?, new_file: cli.File?, route: RouteName?) -> u8 {
   // No step is printed unless both files were read with no mistake, and 0 means that all were.
   claim never uses Stdout except [io.with_stdout, cli.report]
   claim before io.with_stdout(_) { layout.read.calls.size == 2 and layout.read never failed }
@@ -135,7 +136,7 @@ fn run_reset(old_file: cli.File?, new_file: cli.File?, route: cli.AnyText?) -> u
   claim before step_format.write(written, _) {
     if route is some(name) {
       last route_reset.plan(_, _, asked) returned planned
-        and asked == name.text()
+        and asked == name
         and identical(planned, written)
     } else {
       last reset.plan returned planned and identical(planned, written)
@@ -149,7 +150,7 @@ fn run_reset(old_file: cli.File?, new_file: cli.File?, route: cli.AnyText?) -> u
         and last warnings.find(old_wall, new_wall, asked, checked) returned found
         and identical(old_wall, from)
         and identical(new_wall, to)
-        and asked == name.text()
+        and asked == name
         and identical(checked, written)
         and last warn(given) returned _
         and identical(given, found)
@@ -176,13 +177,13 @@ fn run_reset(old_file: cli.File?, new_file: cli.File?, route: cli.AnyText?) -> u
   }
 
   steps = if route is some(name) {
-    route_reset.plan(before, after, name.text()) catch refusal { return report_refusal(refusal) }
+    route_reset.plan(before, after, name) catch refusal { return report_refusal(refusal) }
   } else {
     reset.plan(before, after)
   }
 
   // Warnings go first, since a reader that stops early would end the program before them.
-  if route is some(name) { warn(warnings.find(before, after, name.text(), steps)) }
+  if route is some(name) { warn(warnings.find(before, after, name, steps)) }
   io.with_stdout(add => step_format.write(steps, add)) catch e { return report_lost_output(e) }
   0
 }
@@ -208,7 +209,7 @@ fn main() -> u8 {
   // A reset gets its route, and its two files in their order, and decides the exit code.
   claim before run_reset(old_file, new_file, route) {
     last cli.read<Command> returned :reset(first, second, options)
-      and identical(route, options.route)
+      and route?.typed == options.route?.text()
       and identical(old_file, first.file())
       and identical(new_file, second.file())
   }
@@ -220,6 +221,6 @@ fn main() -> u8 {
     :to_list(file) => run_conversion(:grids, file?.file())
     :to_grids(file) => run_conversion(:list, file?.file())
     :reset(old_file, new_file, options) =>
-      run_reset(old_file.file(), new_file.file(), options.route)
+      run_reset(old_file.file(), new_file.file(), options.route.map(name => RouteName(name.text())))
   }
 }

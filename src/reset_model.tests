@@ -5,6 +5,7 @@ import ./crowded {
 import ./helpers { Heading, UpToThree, compass, steps_text }
 import ./layout { Format }
 import ./reset { Step }
+import ./route_name { RouteName }
 import ./route_reset
 import ./warnings
 
@@ -87,14 +88,16 @@ pub fn printed_steps(before: Model, after: Model) -> List<Text> {
 }
 
 pub fn printed_route_steps(before: Model, after: Model, route: Name) -> List<Text> {
-  printed(route_reset.plan(layout.read(before.input), layout.read(after.input), names[route]))
+  name = RouteName(names[route])
+  printed(route_reset.plan(layout.read(before.input), layout.read(after.input), name))
 }
 
 fn route_warnings(before: Model, after: Model, route: Name) -> List<Text> {
   from = layout.read(before.input)
   to = layout.read(after.input)
-  steps = route_reset.plan(from, to, names[route])
-  warnings.find(from, to, names[route], steps).map(warning => warning.message())
+  name = RouteName(names[route])
+  steps = route_reset.plan(from, to, name)
+  warnings.find(from, to, name, steps).map(warning => warning.message())
 }
 
 pub fn stays(hold: Bolted, other: Model) -> Bool {

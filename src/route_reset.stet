@@ -1,11 +1,11 @@
 // Picks the work for one route out of a full reset. FORMATS.md says which steps that is.
 part route_reset_proof
 
-import unicode
 import ./gym {
   fixing_after, fixing_in, has_panels_of, is_on_route_after, is_untouched, may_do, may_do_in_order,
 }
 import ./reset { Step }
+import ./route_name { RouteName }
 import ./wall { Wall }
 
 pub type Refusal = unknown_route(Text) | moves_panel(Text)
@@ -125,9 +125,8 @@ fn needed_steps(before: Wall, after: Wall, take steps: List<Step>, own: Set<Text
   needed
 }
 
-// `route` is the name as it was typed.
-pub fn plan(before: Wall, after: Wall, route: Str) -> List<Step> {
-  spec wanted = unicode.nfc(route)
+pub fn plan(before: Wall, after: Wall, route: RouteName) -> List<Step> {
+  spec wanted = route.normalized
   spec full = reset.plan(before, after)
 
   // The steps give the route just what the new wall does.
@@ -159,11 +158,11 @@ pub fn plan(before: Wall, after: Wall, route: Str) -> List<Step> {
       succeeds
     }
   } else {
-    fails :unknown_route(name) and name == route
+    fails :unknown_route(name) and name == route.typed
   }
 
-  own = holds_on(before, after, unicode.nfc(route))
-  if own.is_empty() { fail Refusal.unknown_route(route) }
+  own = holds_on(before, after, route.normalized)
+  if own.is_empty() { fail Refusal.unknown_route(route.typed) }
 
   steps = reset.plan(before, after)
   refuse_panel_work(steps)

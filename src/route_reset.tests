@@ -2,7 +2,7 @@ import ./helpers { steps_text }
 import ./layout
 
 fn planned(before: Str, after: Str, route: Str) -> Text {
-  steps_text(plan(layout.read(before), layout.read(after), route))
+  steps_text(plan(layout.read(before), layout.read(after), RouteName(route)))
 }
 
 test "a route gets all the steps of the holds that have it in either layout" {

@@ -1,6 +1,6 @@
 // Finds what a crew has to be told about one route's steps. FORMATS.md defines the warnings.
-import unicode
 import ./reset { Step }
+import ./route_name { RouteName }
 import ./syntax
 import ./wall { Wall }
 
@@ -51,14 +51,12 @@ fn holds_set_by(steps: [Step]) -> Set<Text> {
   names
 }
 
-// `steps` are the plan for the route, and `route` is its name as it was typed.
-pub fn find(before: Wall, after: Wall, route: Str, steps: [Step]) -> List<Warning> {
+// `steps` are the plan for the route.
+pub fn find(before: Wall, after: Wall, route: RouteName, steps: [Step]) -> List<Warning> {
   // Just the other routes that have a hold in the old wall are named when that hold comes down.
   claim every name: Text, other: Text {
     says_affected(result, name, other)
-      == (takes_down(steps, name)
-        and before.is_on_route(name, other)
-        and other != unicode.nfc(route))
+      == (takes_down(steps, name) and before.is_on_route(name, other) and other != route.normalized)
   }
 
   // Just the holds that are left at hand, with no route in the new wall, wait for a full reset.
@@ -67,7 +65,6 @@ pub fn find(before: Wall, after: Wall, route: Str, steps: [Step]) -> List<Warnin
       == (lifts(steps, name) and not sets(steps, name) and is_on_no_route(after, name))
   }
 
-  own_route = unicode.nfc(route)
   set_holds = holds_set_by(steps)
   var found = List<Warning>()
   for at, step in steps {
@@ -77,7 +74,7 @@ pub fn find(before: Wall, after: Wall, route: Str, steps: [Step]) -> List<Warnin
     }
 
     :strip(site) | :lift(site) = step else continue
-    others = before.holds[site.name].routes.filter(other => other != own_route)
+    others = before.holds[site.name].routes.filter(other => other != route.normalized)
     if not others.is_empty() { found.push(:affects(site.name, others)) }
     if step is :lift(_)
         and not set_holds.has(site.name)
