@@ -1,16 +1,17 @@
 // The command line: prints a wall in the other format, or the steps from one wall to another.
 import cli
 import io
-import system
+import ./failure { Failure, exit_done }
 import ./grid_format
 import ./invisible
 import ./layout { Format }
 import ./lines { Mistake }
 import ./list_format
-import ./reset
+import ./reset { Step }
 import ./route_name { RouteName }
-import ./route_reset { Refusal }
+import ./route_reset
 import ./step_format
+import ./wall { Wall }
 import ./warnings { Warning }
 
 // Converts grids of climbing wall panels to a list of hold placements, and back, and plans resets.
@@ -64,24 +65,57 @@ fn convert(from: Format, input: [u8]) {
   }
 }
 
-// Uses the FILE:LINE form that editors can jump to.
-fn report_mistake(file: cli.File?, input: [u8], mistake: Mistake) -> u8 {
-  source = file?.text() else "<stdin>"
-  io.report(1, system.unquoted_line("{source}:{mistake.line}: {invisible.explain(mistake, input)}"))
+// Reads standard input if there's no file.
+fn read_input(file: cli.File?) -> List<u8> {
+  io.reader_or_stdin(file?.path()).read_all() catch e { fail Failure.unreadable(e) }
 }
 
-fn report_refusal(refusal: Refusal) -> u8 {
-  io.report(2, "climbwall: {system.unquoted_line(refusal.message())}")
+fn mistake_in(file: cli.File?, input: [u8], mistake: Mistake) -> Failure {
+  :mistake(file?.text() else "<stdin>", mistake.line, invisible.explain(mistake, input))
 }
 
-fn report_unreadable(reason: io.Error) -> u8 { io.report(2, "climbwall: {reason}") }
-
-fn report_empty_new() -> u8 {
-  io.report(2, "climbwall: NEW is empty. For a bare wall, use a file with just a comment")
+fn run_conversion(from: Format, file: cli.File?) {
+  input = read_input(file)
+  convert(from, input) catch e {
+    match e {
+      Mistake(mistake) => fail mistake_in(file, input, mistake)
+      io.Error(reason) => fail Failure.lost_output(reason)
+    }
+  }
 }
 
-fn report_lost_output(reason: io.Error) -> u8 {
-  io.report(3, "climbwall: the output is incomplete: {reason}")
+// Says that the wall was read from the file's bytes.
+spec fn was_read_from(file: cli.File?, wall: Wall) -> Bool {
+  any read_input(opened) returned bytes {
+    identical(opened, file)
+      and any layout.read(input) returned read { input == bytes and identical(read, wall) }
+  }
+}
+
+// A file that can't be read is reported first, then an empty NEW, and then a mistake.
+fn read_walls(old_file: cli.File?, new_file: cli.File?) -> (Wall, Wall) {
+  // These are OLD's wall and NEW's, and neither file had a mistake.
+  claim if succeeds {
+    was_read_from(old_file, result.0) and was_read_from(new_file, result.1)
+  }
+
+  claim if succeeds { layout.read.calls.size == 2 and layout.read never failed }
+
+  // A command that fails leaves nothing in its pipe, so an empty NEW never gives a wall.
+  claim if succeeds {
+    last read_input(file) returned bytes and identical(file, new_file) and not bytes.is_empty()
+  }
+
+  old_input = read_input(old_file)
+  new_input = read_input(new_file)
+  if new_input.is_empty() { fail Failure.empty_new }
+  before = layout.read(old_input) catch e { fail mistake_in(old_file, old_input, e) }
+  after = layout.read(new_input) catch e { fail mistake_in(new_file, new_input, e) }
+  (before, after)
+}
+
+fn print_steps(steps: [Step]) {
+  io.with_stdout(add => step_format.write(steps, add)) catch e { fail Failure.lost_output(e) }
 }
 
 // One write does for them all, since there may be a million.
@@ -90,102 +124,96 @@ fn warn(found: [Warning]) {
   io.print_error(found.map(warning => "warning: {warning.message()}").join("\n"))
 }
 
-// Reads standard input if there's no file.
-fn read_input(file: cli.File?) -> List<u8> { io.reader_or_stdin(file?.path()).read_all() }
-
-fn run_conversion(from: Format, file: cli.File?) -> u8 {
-  input = read_input(file) catch e { return report_unreadable(e) }
-  convert(from, input) catch e {
-    return match e {
-      Mistake(mistake) => report_mistake(file, input, mistake)
-      io.Error(reason) => report_lost_output(reason)
-    }
+fn reset_wall(before: Wall, after: Wall) {
+  // The writer gets the very plan between these walls.
+  claim before reset.plan(given, _) { identical(given, before) }
+  claim before reset.plan(_, given) { identical(given, after) }
+  claim before step_format.write(steps, _) {
+    last reset.plan returned planned and identical(planned, steps)
   }
 
-  0
+  print_steps(reset.plan(before, after))
 }
 
-fn run_reset(old_file: cli.File?, new_file: cli.File?, route: RouteName?) -> u8 {
-  // No step is printed unless both files were read with no mistake, and 0 means that all were.
-  claim never uses Stdout except [io.with_stdout, cli.report]
-  claim before io.with_stdout(_) { layout.read.calls.size == 2 and layout.read never failed }
-  claim if result == 0 {
+fn reset_route(before: Wall, after: Wall, route: RouteName) {
+  // The plan and the warnings are for these walls and this route.
+  claim before route_reset.plan(given_before, given_after, given_route) {
+    identical((given_before, given_after, given_route), (before, after, route))
+  }
+
+  claim before warnings.find(given_before, given_after, given_route, _) {
+    identical((given_before, given_after, given_route), (before, after, route))
+  }
+
+  // The writer gets that very plan, and only once the warnings about it have been given.
+  claim before step_format.write(steps, _) {
+    last route_reset.plan returned planned
+      and identical(planned, steps)
+      and last warnings.find(_, _, _, checked) returned found
+      and identical(checked, steps)
+      and last warn(given) returned _
+      and identical(given, found)
+  }
+
+  // A refusal gives no warning.
+  claim before warn(_) { route_reset.plan returned _ }
+
+  steps = route_reset.plan(before, after, route) catch e { fail Failure.route_refused(e) }
+
+  // Warnings go first, since a reader that stops early would end the program before them.
+  warn(warnings.find(before, after, route, steps))
+  print_steps(steps)
+}
+
+// Says that the last call of `read_walls` got these files, and returned these walls.
+spec fn were_read(old_file: cli.File?, new_file: cli.File?, before: Wall, after: Wall) -> Bool {
+  last read_walls(first, second) returned walls
+    and identical((first, second), (old_file, new_file))
+    and identical(walls, (before, after))
+}
+
+fn run_reset(old_file: cli.File?, new_file: cli.File?, route: RouteName?) {
+  // Only these two print steps, and only the second warns. Success means that all were printed.
+  claim never uses Stdout except [io.with_stdout]
+  claim never uses io.with_stdout except [reset_wall, reset_route]
+  claim never uses warn except [reset_route]
+  claim if succeeds {
     io.with_stdout returned _ and step_format.write.calls.size == 1
   }
 
-  // A command that fails leaves nothing in its pipe, so an empty NEW never gives a plan.
-  claim before io.with_stdout(_) {
-    last read_input(file) returned bytes and identical(file, new_file) and not bytes.is_empty()
+  // The reset that was asked for gets the walls from these two files.
+  claim before reset_wall(before, after) {
+    route is none and were_read(old_file, new_file, before, after)
   }
 
-  // The writer gets the very plan from OLD's wall to NEW's.
-  claim before reset.plan(from, _) {
-    any read_input(file) returned bytes {
-      identical(file, old_file)
-        and any layout.read(input) returned wall { input == bytes and identical(wall, from) }
+  claim before reset_route(before, after, name) {
+    route == name and were_read(old_file, new_file, before, after)
+  }
+
+  (before, after) = read_walls(old_file, new_file)
+  if route is some(name) { reset_route(before, after, name) } else { reset_wall(before, after) }
+}
+
+fn read_command() -> Command {
+  command = cli.read<Command>("climbwall", reject_repeats: true)
+  if command is :reset(old_file, new_file, _)
+      and old_file.file() is none
+      and new_file.file() is none {
+    fail cli.invalid("climbwall", "only one of OLD and NEW can be -")
+  }
+
+  command
+}
+
+fn run(command: Command) {
+  match command {
+    :to_list(file) => run_conversion(:grids, file?.file())
+    :to_grids(file) => run_conversion(:list, file?.file())
+    :reset(old_file, new_file, options) => {
+      route = options.route.map(typed => RouteName(typed.text()))
+      run_reset(old_file.file(), new_file.file(), route)
     }
   }
-
-  claim before reset.plan(_, to) {
-    any read_input(file) returned bytes {
-      identical(file, new_file)
-        and any layout.read(input) returned wall { input == bytes and identical(wall, to) }
-    }
-  }
-
-  claim before step_format.write(written, _) {
-    if route is some(name) {
-      last route_reset.plan(_, _, asked) returned planned
-        and asked == name
-        and identical(planned, written)
-    } else {
-      last reset.plan returned planned and identical(planned, written)
-    }
-  }
-
-  // With a route, no step is printed until the warnings about those very steps have been given.
-  claim before step_format.write(written, _) {
-    if route is some(name) {
-      last route_reset.plan(from, to, _) returned _
-        and last warnings.find(old_wall, new_wall, asked, checked) returned found
-        and identical(old_wall, from)
-        and identical(new_wall, to)
-        and asked == name
-        and identical(checked, written)
-        and last warn(given) returned _
-        and identical(given, found)
-    }
-  }
-
-  // A full reset, a refusal or a mistake gives no warning.
-  claim before warn(_) { route is not none and route_reset.plan returned _ }
-
-  if old_file is none and new_file is none {
-    return cli.report(cli.invalid("climbwall", "only one of OLD and NEW can be -"))
-  }
-
-  // A file that can't be read is reported first, then an empty NEW, and then a mistake.
-  old_input = read_input(old_file) catch e { return report_unreadable(e) }
-  new_input = read_input(new_file) catch e { return report_unreadable(e) }
-  if new_input.is_empty() { return report_empty_new() }
-  before = layout.read(old_input) catch mistake {
-    return report_mistake(old_file, old_input, mistake)
-  }
-
-  after = layout.read(new_input) catch mistake {
-    return report_mistake(new_file, new_input, mistake)
-  }
-
-  steps = if route is some(name) {
-    route_reset.plan(before, after, name) catch refusal { return report_refusal(refusal) }
-  } else {
-    reset.plan(before, after)
-  }
-
-  // Warnings go first, since a reader that stops early would end the program before them.
-  if route is some(name) { warn(warnings.find(before, after, name, steps)) }
-  io.with_stdout(add => step_format.write(steps, add)) catch e { return report_lost_output(e) }
-  0
 }
 
 fn main() -> u8 {
@@ -206,7 +234,7 @@ fn main() -> u8 {
     }
   }
 
-  // A reset gets its route, and its two files in their order, and decides the exit code.
+  // A reset gets its route, and its two files in their order.
   claim before run_reset(old_file, new_file, route) {
     last cli.read<Command> returned :reset(first, second, options)
       and route?.typed == options.route?.text()
@@ -214,13 +242,14 @@ fn main() -> u8 {
       and identical(new_file, second.file())
   }
 
-  claim every run_reset returned code { result == code }
-
-  command = cli.read<Command>("climbwall", reject_repeats: true) catch e { return cli.report(e) }
-  match command {
-    :to_list(file) => run_conversion(:grids, file?.file())
-    :to_grids(file) => run_conversion(:list, file?.file())
-    :reset(old_file, new_file, options) =>
-      run_reset(old_file.file(), new_file.file(), options.route.map(name => RouteName(name.text())))
+  // Once a reset has been asked for, the code is 0 exactly when it was carried out.
+  claim if run_reset returned _ { result == 0 }
+  claim if run_reset failed _ { result != 0 }
+  claim if result == 0 {
+    after cli.read<Command> returned :reset(_, _, _) { run_reset returned _ }
   }
+
+  command = read_command() catch e { return cli.report(e) }
+  run(command) catch e { return e.report() }
+  exit_done
 }
