@@ -119,16 +119,16 @@ fn Gym.holds_on(self, route: Str) -> Map<Text, Fixing> {
 
 test "each step for one route can be done in turn, and they end in NEW's route" (week: Week) {
   (before, after) = week.with_same_panels().walls()
-  start = gym_of(before)
-  goal = gym_of(after)
+  gym_before = gym_of(before)
+  gym_after = gym_of(after)
   for route in Set.of((before.holds + after.holds).flat_map(hold => hold.routes)) {
-    var gym = copy start
+    var gym = copy gym_before
     for line in printed_route_steps(before, after, route) { gym.follow(line, []) }
-    expect gym.holds_on(names[route]) == goal.holds_on(names[route])
+    expect gym.holds_on(names[route]) == gym_after.holds_on(names[route])
 
     // The rest of the wall waits, apart from a hold whose bolt another now has.
-    for name, hold in start.holds {
-      if [start, goal].any(wall => wall.holds_on(names[route]).has(name)) { continue }
+    for name, hold in gym_before.holds {
+      if [gym_before, gym_after].any(wall => wall.holds_on(names[route]).has(name)) { continue }
       is_replaced = gym.holds.any((other, now) => {
         other != name and now.panel == hold.panel and now.cell == hold.cell
       })
@@ -153,9 +153,9 @@ fn Gym.layout(self) -> Text {
 }
 
 // Asks the real command for one route's work.
-fn Gym.ask_for(self, route: Str, goal: Gym) -> CommandResult {
+fn Gym.ask_for(self, route: Str, gym_after: Gym) -> CommandResult {
   scenarios.write_file("old", @layout())
-  answer = run_command("reset --route {route} old -", input: goal.layout())
+  answer = run_command("reset --route {route} old -", input: gym_after.layout())
   expect answer.exit_code == 0
   answer
 }
@@ -166,15 +166,15 @@ fn routes_of(walls: [Gym]) -> Set<Text> {
 
 test "the crew is told of each other route that it takes a hold from" (week: Week) with scenarios {
   (before, after) = week.with_same_panels().walls()
-  start = gym_of(before)
-  goal = gym_of(after)
+  gym_before = gym_of(before)
+  gym_after = gym_of(after)
   with_tool(
-    () => for route in routes_of([start, goal]) {
-      answer = start.ask_for(route, goal)
-      var gym = copy start, spoiled = Set<(Text, Text)>(), told = Set<(Text, Text)>()
+    () => for route in routes_of([gym_before, gym_after]) {
+      answer = gym_before.ask_for(route, gym_after)
+      var gym = copy gym_before, spoiled = Set<(Text, Text)>(), told = Set<(Text, Text)>()
       for line in answer.stdout.lines() {
         gym.follow(line, [])
-        for name, hold in start.holds.filter((name, _) => not gym.holds.has(name)) {
+        for name, hold in gym_before.holds.filter((name, _) => not gym.holds.has(name)) {
           for other in hold.routes.filter(other => other != route) { spoiled.put((name, other)) }
         }
       }
@@ -193,13 +193,13 @@ test "after a day for each route, the holds still at hand are those that were wa
   week: Week,
 ) with scenarios {
   (before, after) = week.with_same_panels().walls()
-  goal = gym_of(after)
+  gym_after = gym_of(after)
   with_tool(() => {
     var gym = gym_of(before), told = Set<Text>()
-    for route in routes_of([gym, goal]) {
+    for route in routes_of([gym, gym_after]) {
       // Earlier days may have taken all of this route down.
-      if not routes_of([gym, goal]).has(route) { continue }
-      answer = gym.ask_for(route, goal)
+      if not routes_of([gym, gym_after]).has(route) { continue }
+      answer = gym.ask_for(route, gym_after)
       for line in answer.stdout.lines() { gym.follow(line, []) }
       for line in answer.stderr.lines() {
         if line.split(' ').list() is [.., "sets", name, "again"] { told.put(name) }

@@ -1,10 +1,10 @@
 // Plans the work that turns one wall into another. FORMATS.md defines the steps and their order.
-part reset_stages
+part reset_proof
 
 import ./geometry { Bolt, Cell, Direction, Length, Panel }
 import ./gym {
-  fixing_after, fixing_in, has_panels_of, is_on_route_after, may_do_in_order, panel_after, panel_in,
-  stays,
+  fixing_after, fixing_in, has_panels_of, is_as_in, is_on_route_after, is_untouched,
+  may_do_in_order, panel_after, panel_in, stays,
 }
 import ./wall { Hold, Wall }
 
@@ -68,7 +68,7 @@ fn take_holds_down(before: Wall, after: Wall, edit steps: List<Step>) {
     invariant may_do_in_order(before, after, steps)
     invariant has_panels_of(before, steps, before)
     invariant every i in 0..at { is_cleared(before, after, steps, holds[i].name) }
-    invariant every i in at..holds.size { is_as_in(before, steps, before, holds[i].name) }
+    invariant every i in at..holds.size { is_untouched(before, steps, holds[i].name) }
     invariant every name: Text {
       before.holds.has(name) or fixing_after(before, steps, name) is none
     }

@@ -93,11 +93,11 @@ pub fn printed_route_steps(before: Model, after: Model, route: Name) -> List<Tex
 }
 
 fn route_warnings(before: Model, after: Model, route: Name) -> List<Text> {
-  from = layout.read(before.input)
-  to = layout.read(after.input)
+  wall_before = layout.read(before.input)
+  wall_after = layout.read(after.input)
   name = RouteName(names[route])
-  steps = route_reset.plan(from, to, name)
-  warnings.find(from, to, name, steps).map(warning => warning.message())
+  steps = route_reset.plan(wall_before, wall_after, name)
+  warnings.find(wall_before, wall_after, name, steps).map(warning => warning.message())
 }
 
 pub fn stays(hold: Bolted, other: Model) -> Bool {

@@ -2,7 +2,8 @@
 part route_reset_proof
 
 import ./gym {
-  fixing_after, fixing_in, has_panels_of, is_on_route_after, is_untouched, may_do, may_do_in_order,
+  fixing_after, fixing_in, has_panels_of, is_down, is_on_route_after, is_untouched, may_do,
+  may_do_in_order,
 }
 import ./reset { Step }
 import ./route_name { RouteName }
@@ -104,20 +105,25 @@ fn needed_steps(before: Wall, after: Wall, take steps: List<Step>, own: Set<Text
     }
   }
 
-  var in_the_way = holds_in_the_way(before, steps, own), needed = List<Step>()
-  spec all = steps
-  proof each_may_be_done(before, after, all)
+  var still_in_the_way = holds_in_the_way(before, steps, own), needed = List<Step>()
+  spec full = steps
+  proof each_may_be_done(before, after, full)
   for at, step in take steps {
     invariant may_do_in_order(before, after, needed)
-    invariant keeps_up(before, all, own, all[..at], needed, in_the_way)
-    invariant steps_of(own, needed) == steps_of(own, all[..at])
+    invariant keeps_up(before, full, own, full[..at], needed, still_in_the_way)
+    invariant steps_of(own, needed) == steps_of(own, full[..at])
     invariant every i in 0..at {
-      if all[i] is :set(site, _, _) and own.has(site.name) { needed.has(all[i]) }
+      if full[i] is :set(site, _, _) and own.has(site.name) { needed.has(full[i]) }
     }
 
-    proof one_step(before, after, all, own, at, needed, in_the_way)
+    proof a_needed_step_may_be_done(before, after, full, own, at, needed, still_in_the_way)
     name = step.hold_name() else continue
-    if own.has(name) or (step is :strip(_) | :lift(_) and in_the_way.swap_remove(name)) {
+    if own.has(name) {
+      needed.push(step)
+    } else if step is :strip(_) | :lift(_) and still_in_the_way.has(name) {
+      // A hold that's in the way comes down just once. No full plan takes one down twice, but its
+      // claims don't say so, and so the proof relies on this removal.
+      still_in_the_way.swap_remove(name)
       needed.push(step)
     }
   }

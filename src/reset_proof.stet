@@ -1,17 +1,11 @@
-// What's true between the stages of a plan, which only its proof needs.
+// Why a full plan can be done, and gives the new wall. The proof follows the plan a stage at a
+// time, and these say what's true between the stages.
 part of reset
-
-// Says that the steps leave the hold as this wall has it, or down if the wall doesn't have it.
-spec fn is_as_in(before: Wall, steps: [Step], wall: Wall, name: Text) -> Bool {
-  fixing_after(before, steps, name) == fixing_in(wall, name) and every route: Text {
-    is_on_route_after(before, steps, name, route) == wall.is_on_route(name, route)
-  }
-}
 
 // Says that the hold is untouched if it stays, and otherwise is down.
 spec fn is_cleared(before: Wall, after: Wall, steps: [Step], name: Text) -> Bool {
   if stays(before, after, name) {
-    is_as_in(before, steps, before, name)
+    is_untouched(before, steps, name)
   } else {
     fixing_after(before, steps, name) is none
   }
