@@ -109,9 +109,7 @@ fn check_no_other_break(number: Int, text: Str) {
 }
 
 proof fn each_ascii_byte_is_a_char(text: Str) {
-  claim every at in 0..text.size { text[at] >= 128 or utf8_chars(text).has(Int(text[at])) } by {
-    if text[at] < 128 { utf8_chars_cut(text, at) }
-  }
+  claim every at in 0..text.size { text[at] >= 128 or utf8_chars(text).has(Int(text[at])) }
 }
 
 // Returns the words before any comment, or none if there are none.
