@@ -205,17 +205,6 @@ fn read_command() -> Command {
   command
 }
 
-fn run(command: Command) {
-  match command {
-    :to_list(file) => run_conversion(:grids, file?.file())
-    :to_grids(file) => run_conversion(:list, file?.file())
-    :reset(old_file, new_file, options) => {
-      route = options.route.map(typed => RouteName(typed.text()))
-      run_reset(old_file.file(), new_file.file(), route)
-    }
-  }
-}
-
 fn main() -> u8 {
   // Nothing else prints to standard output, apart from the help.
   claim never uses Stdout except [convert, run_reset, cli.read, cli.report]
@@ -250,6 +239,18 @@ fn main() -> u8 {
   }
 
   command = read_command() catch e { return cli.report(e) }
-  run(command) catch e { return e.report() }
+  {
+    match command {
+      :to_list(file) => run_conversion(:grids, file?.file())
+      :to_grids(file) => run_conversion(:list, file?.file())
+      :reset(old_file, new_file, options) => {
+        route = options.route.map(typed => RouteName(typed.text()))
+        run_reset(old_file.file(), new_file.file(), route)
+      }
+    }
+  } catch e {
+    return e.report()
+  }
+
   exit_done
 }
